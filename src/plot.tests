@@ -1,0 +1,28 @@
+fn names(word: Str) -> Text? {
+  parse_area(word).map(spots => spots.map(s => "{s}").join(" "))
+}
+
+expect names("c2") == "C2"
+expect names("G5") == "G5"
+expect names("d3-c2") == "C2 D2 C3 D3"
+expect names("south") == "C4 D4 E4 C5 D5 E5"
+expect names("middle") == "C3 D3 E3"
+
+test "words that name no place" {
+  expect names(each("", "h1", "a0", "a6", "a11", "a1-", "-a1", "a1-b2-c3", "é", "roof")) is none
+}
+
+test "the wings cover the plot, and don't overlap" {
+  spots = Wing.all.flat_map(wing => parse_area(wing.name) else [])
+  expect spots.size == 35 and Set.of(spots).size == 35
+}
+
+test "two rooms share a slab only if they're side by side" (a: Spot, b: Spot) {
+  shared_slabs = a.slabs().count(slab => b.slabs().has(slab))
+  distance = (a.column - b.column).abs() + (a.row - b.row).abs()
+  expect shared_slabs == match distance {
+    0 => 5
+    1 => 1
+    else => 0
+  }
+}
