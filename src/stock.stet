@@ -1,0 +1,62 @@
+// The account of one material, ice or snow. All of it is built, in store or has turned to water.
+import ./ice { Ice }
+import ./plot { Slab }
+
+pub type Stock {
+  pub readonly harvest: Size,
+  pub readonly built: Map<Slab, Ice>,
+  pub readonly store: Ice,
+  pub readonly water: Size,
+}
+  claim @built.values().sum(piece => piece.kilograms) + @store.kilograms + @water == @harvest
+  claim every method { @harvest == old @harvest }
+
+  // Heat is the only thing that makes water.
+  claim every method except [warm, warm_store] { @water == old @water }
+
+pub fn Stock.new(take harvest: Ice) -> Stock {
+  Stock { harvest: harvest.kilograms, built: Map(), store: harvest, water: 0 }
+}
+
+pub fn Stock.piece(self, slab: Slab) -> Ice { @built.get(slab) else Ice.new(0, 0) }
+
+pub fn Stock.built_kilograms(self) -> Int {
+  claim result + @store.kilograms + @water == @harvest
+
+  @built.values().sum(piece => piece.kilograms)
+}
+
+// Moves material from the store onto a slab.
+pub fn Stock.lay(edit self, slab: Slab, kilograms: Size) {
+  require kilograms <= @store.kilograms
+
+  var piece = @piece(slab)
+  @store.move_to(edit piece, kilograms)
+  @built[slab] = piece
+}
+
+// Moves all that's left of a slab back to the store.
+pub fn Stock.reclaim(edit self, slab: Slab) {
+  var piece = @built.swap_remove(slab) else return
+  piece.move_to(edit @store, piece.kilograms)
+}
+
+pub fn Stock.warm(edit self, slab: Slab, kilojoules: Int) {
+  claim @water - old @water == (old self).piece(slab).kilograms - @piece(slab).kilograms
+  claim @water == old @water or melts((old self).piece(slab), kilojoules, @water - old @water)
+
+  var piece = @built.get(slab) else return
+  @water += piece.warm(kilojoules)
+  @built[slab] = piece
+}
+
+pub fn Stock.warm_store(edit self, kilojoules: Int) {
+  claim @water == old @water or melts(old @store, kilojoules, @water - old @water)
+
+  @water += @store.warm(kilojoules)
+}
+
+// The heat is enough to bring the whole piece up to 0°C, and then to melt this much of it.
+spec fn melts(piece: Ice, kilojoules: Int, kilograms: Int) -> Bool {
+  kilograms > 0 and piece.heat + kilojoules >= 334 * kilograms
+}
