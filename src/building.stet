@@ -125,6 +125,14 @@ pub fn Building.outer_slabs(self, spot: Spot) -> List<Slab> {
   walls + [spot.roof()]
 }
 
+// Gives heat, in kilojoules, to a slab's ice or to the snow on it. Negative heat chills it.
+pub fn Building.warm(edit self, material: Material, slab: Slab, kilojoules: Int) {
+  match material {
+    :ice => @ice.warm(slab, kilojoules)
+    :snow => @snow.warm(slab, kilojoules)
+  }
+}
+
 // Goes up a centimeter at a time, so that a short supply goes to the thinnest slabs.
 fn top_up(edit stock: Stock, slabs: [Slab], cm: Thickness, kilograms_per_cm: Int) {
   claim stock.harvest == old stock.harvest

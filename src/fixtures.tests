@@ -1,6 +1,6 @@
 // Helpers that the tests share.
 import ./building { Building, Kind }
-import ./plot { Spot }
+import ./plot { Slab, Spot }
 
 pub fn at(name: Str) -> Spot { Spot.parse(name) else panic("not a spot") }
 
@@ -33,4 +33,10 @@ pub fn drawn(lines: [Str]) -> Building {
   }
 
   building
+}
+
+// Melts a slab until this many kilograms of it are left.
+pub fn melt_to(edit building: Building, slab: Slab, kilograms: Int) {
+  piece = building.ice.piece(slab)
+  building.warm(:ice, slab, 334 * (piece.kilograms - kilograms) - piece.heat)
 }

@@ -1,0 +1,97 @@
+// The inspector's rules: which rooms are safe, and how a guest gets out of one.
+import ./building { Building }
+import ./plot { Side, Spot }
+
+pub const safe_cm = 20
+
+// The room is open, and its roof and all four walls have at least 20 cm (two tonnes) of ice.
+pub spec fn is_sound(building: Building, spot: Spot) -> Bool {
+  building.rooms.get(spot) is some(room)
+    and room.is_open
+    and building.ice.piece(spot.roof()).kilograms >= 2_000
+    and every side: Side { building.ice.piece(spot.wall(side)).kilograms >= 2_000 }
+}
+
+// The route goes from room to adjoining room. They're all sound, and none is someone else's
+// bedroom.
+spec fn is_safe_walk(building: Building, start: Spot, route: [Spot]) -> Bool {
+  route.size > 0
+    and route[0] == start
+    and (every spot in route { is_sound(building, spot) })
+    and every i in 1..route.size {
+      adjoins(route[i - 1], route[i])
+        and building.rooms.get(route[i]) is some(room)
+        and room.kind is :hall | :bar
+    }
+}
+
+spec fn adjoins(a: Spot, b: Spot) -> Bool {
+  (a.column - b.column).abs() + (a.row - b.row).abs() == 1
+}
+
+// Nothing stands between this side of the room and the edge of the plot.
+spec fn faces_open_ground(building: Building, spot: Spot, side: Side) -> Bool {
+  every other, _ in building.rooms {
+    match side {
+      :north => other.column != spot.column or other.row >= spot.row
+      :south => other.column != spot.column or other.row <= spot.row
+      :west => other.row != spot.row or other.column >= spot.column
+      :east => other.row != spot.row or other.column <= spot.column
+    }
+  }
+}
+
+// A safe walk from the room to a door that leads off the plot.
+pub spec fn is_way_out(building: Building, start: Spot, route: [Spot]) -> Bool {
+  is_safe_walk(building, start, route)
+    and building.rooms.get(route[route.size - 1]) is some(last)
+    and last.door is some(side)
+    and faces_open_ground(building, route[route.size - 1], side)
+}
+
+pub fn is_safe(building: Building, spot: Spot) -> Bool {
+  claim result == is_sound(building, spot)
+
+  building.is_open(spot) and spot.slabs().all(slab => building.ice_cm(slab) >= safe_cm)
+}
+
+pub fn is_clear(building: Building, spot: Spot, side: Side) -> Bool {
+  claim result == faces_open_ground(building, spot, side)
+
+  not building.rooms.any((other, _) => {
+    across = other.column - spot.column
+    down = other.row - spot.row
+    across.sign() == side.across and down.sign() == side.down
+  })
+}
+
+// Returns a shortest way out, beginning with the room itself. An unsafe room has none.
+pub fn way_out(building: Building, start: Spot) -> List<Spot>? {
+  claim if result is some(route) { is_way_out(building, start, route) }
+
+  if not is_safe(building, start) { return none }
+  var routes: List<List<Spot>> = [[start]], seen = Set.of([start]), next = 0
+  while next < routes.size {
+    invariant every route in routes { is_safe_walk(building, start, route) }
+
+    route = routes[next]
+    here = route[route.size - 1]
+    if building.rooms.get(here)?.door is some(side) and is_clear(building, here, side) {
+      return route
+    }
+
+    for side in Side.all {
+      invariant every known in routes { is_safe_walk(building, start, known) }
+
+      there = here.beside(side) else continue
+      room = building.rooms.get(there) else continue
+      if room.kind.has_beds or not is_safe(building, there) or seen.has(there) { continue }
+      seen.add(there)
+      routes.push(route + [there])
+    }
+
+    next += 1
+  }
+
+  none
+}
