@@ -1,0 +1,102 @@
+// The building with its guests in it. Nothing can change the building without an inspection.
+import ./building { Building, Refusal }
+import ./guests { Party }
+import ./plot { Spot }
+import ./safety
+
+pub data Stay { party: Party, way_out: List<Spot> }
+
+pub type Hotel { pub readonly building: Building, pub readonly stays: Map<Spot, Stay> }
+  // Every guest is in a safe bedroom or suite, with a safe way out.
+  claim every spot, stay in @stays {
+    safety.is_sound(@building, spot)
+      and safety.is_way_out(@building, spot, stay.way_out)
+      and @building.rooms.get(spot) is some(room)
+      and room.kind is :bedroom | :suite
+  }
+
+  // No party has two rooms.
+  claim every a, first in @stays {
+    every b, second in @stays { a == b or first.party.number != second.party.number }
+  }
+
+pub fn Hotel.new(take building: Building) -> Hotel { Hotel { building, stays: Map() } }
+
+// Returns the way out of a room that guests may sleep in, or none if they may not.
+pub fn bedroom_way_out(building: Building, spot: Spot) -> List<Spot>? {
+  room = try building.rooms.get(spot)
+  if room.kind.has_beds { safety.way_out(building, spot) } else { none }
+}
+
+pub fn Hotel.free_rooms(self) -> List<Spot> {
+  plot.all_spots().filter(spot => {
+    not @stays.has(spot) and bedroom_way_out(@building, spot) is not none
+  })
+}
+
+pub fn Hotel.room_of(self, number: Int) -> Spot? {
+  claim if result is some(spot) {
+    @stays.get(spot) is some(stay) and stay.party.number == number
+  } else {
+    every _, stay in @stays { stay.party.number != number }
+  }
+
+  for spot, stay in @stays {
+    if stay.party.number == number { return spot }
+  }
+
+  none
+}
+
+// Gives a party a room. If they had another one, they move.
+pub fn Hotel.check_in(edit self, party: Party, spot: Spot) {
+  claim if succeeds { @stays.get(spot)?.party == party } else { identical(self, old self) }
+
+  // Nobody else loses their room.
+  claim every other, stay in old @stays {
+    stay.party.number == party.number or @stays.get(other) == stay
+  }
+
+  room = @building.rooms.get(spot) else fail Refusal { reason: "There's no room at {spot}." }
+  if not room.kind.has_beds { fail Refusal { reason: "{spot} has no beds." } }
+  if not room.is_open { fail Refusal { reason: "{spot} has closed for good." } }
+  if @stays.get(spot) is some(stay) and stay.party.number != party.number {
+    fail Refusal { reason: "{spot} is already let to {stay.party.name}." }
+  }
+
+  way_out = safety.way_out(@building, spot)
+    else fail Refusal { reason: "{spot} has no safe way out, so nobody may sleep there." }
+
+  if @room_of(party.number) is some(previous) { @check_out(previous) }
+  @stays[spot] = Stay { party, way_out }
+}
+
+pub fn Hotel.check_out(edit self, spot: Spot) { _ = @stays.swap_remove(spot) }
+
+// Changes the building, and then inspects every room that's let. Returns the parties who had to
+// leave theirs, with the rooms that they left.
+pub fn Hotel.alter<E>(edit self, change: fn(edit Building) fails E) -> List<(Spot, Party)> {
+  claim if fails { identical(self, old self) }
+
+  // Nobody loses their room without being reported.
+  claim if succeeds {
+    every spot, stay in old @stays { @stays.has(spot) or result.has((spot, stay.party)) }
+  }
+
+  var altered = copy @building
+  change(edit altered)
+
+  var stays = Map<Spot, Stay>(), displaced = List<(Spot, Party)>()
+  for spot, stay in @stays {
+    invariant every kept, still in stays { @stays.get(kept)?.party == still.party }
+
+    if bedroom_way_out(altered, spot) is some(way_out) {
+      stays[spot] = Stay { party: stay.party, way_out }
+    } else {
+      displaced.push((spot, stay.party))
+    }
+  }
+
+  self = Hotel { building: altered, stays }
+  displaced
+}
