@@ -133,6 +133,11 @@ pub fn Building.warm(edit self, material: Material, slab: Slab, kilojoules: Int)
   }
 }
 
+pub fn Building.warm_stores(edit self, ice_kilojoules: Int, snow_kilojoules: Int) {
+  @ice.warm_store(ice_kilojoules)
+  @snow.warm_store(snow_kilojoules)
+}
+
 // Goes up a centimeter at a time, so that a short supply goes to the thinnest slabs.
 fn top_up(edit stock: Stock, slabs: [Slab], cm: Thickness, kilograms_per_cm: Int) {
   claim stock.harvest == old stock.harvest

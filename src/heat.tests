@@ -1,0 +1,99 @@
+import ./building { Lamps, Vent }
+import ./fixtures { at, drawn, melt_to }
+import ./weather { Sky, Weather }
+
+const dark_day = -42  // The winter solstice.
+const april_day = 73
+
+const bitter = Weather { celsius: -15, sky: :overcast }
+const thaw = Weather { celsius: 2, sky: :clear }
+
+// Repeats one day for a week, with this much body heat in A1, and returns the last hour's air.
+fn run_week(edit site: Building, day: Int, week: Weather, watts: F64 = 0.0) -> Air {
+  var air = Air()
+  for hour in 0..7 * 24 {
+    outdoors = week.outdoors(day, hour % 24)
+    air = settle_air(site, air, Map.of_pairs([(at("a1"), watts)]), outdoors)
+    pass_hour(edit site, air, outdoors)
+  }
+
+  air
+}
+
+fn one_room(vent: Vent, lamps: Lamps = :bright) -> Building {
+  var site = drawn(["b"])
+  site.refit(at("a1"), (edit room) => {
+    room.vent = vent
+    room.lamps = lamps
+  })
+
+  site
+}
+
+fn melted(take site: Building, day: Int, week: Weather, watts: F64 = 0.0) -> Int {
+  before = site.ice.built_kilograms()
+  _ = run_week(edit site, day, week, watts)
+  before - site.ice.built_kilograms()
+}
+
+test "an empty hotel loses nothing in a dark frost, even slivers, and gets no colder than it" {
+  var site = drawn(["bh"])
+  site.pack_snow([at("a1")], each(1, 40))
+  melt_to(edit site, at("b1").roof(), each(0, 1, 4_000))
+  water = site.ice.water
+  _ = run_week(edit site, dark_day, bitter)
+  expect site.ice.water == water and site.snow.water == 0
+  expect site.ice.built.all((_, piece) => piece.celsius() > -17.5)
+}
+
+test "sunlight, bodies and lamps each melt more" {
+  plain = melted(one_room(:shut, :dim), april_day, Weather { ..thaw, sky: :overcast })
+  expect melted(one_room(:shut, :dim), april_day, thaw) > plain
+  expect melted(one_room(:shut, :dim), april_day, Weather { ..thaw, sky: :overcast }, 300.0) > plain
+  expect melted(one_room(:shut), april_day, Weather { ..thaw, sky: :overcast }) > plain
+}
+
+test "a kilowatt in a shut room melts about the 1,811 kg a week that it should" {
+  var site = one_room(:shut)
+  site.pack_snow([at("a1")], 70)
+  mild = Weather { celsius: 0, sky: :overcast }
+  _ = run_week(edit site, dark_day, mild, 1_000.0)  // This takes the cold out of the walls.
+  extra = melted(site, dark_day, mild, 2_000.0) - melted(site, dark_day, mild, 1_000.0)
+  expect 1_700 <= extra <= 1_811
+}
+
+test "the south wall goes before the north, and snow saves both" {
+  var bare = one_room(:night), packed = one_room(:night)
+  packed.pack_snow([at("a1")], 50)
+  _ = run_week(edit bare, april_day, thaw)
+  _ = run_week(edit packed, april_day, thaw)
+  expect bare.ice_cm(at("a1").wall(:south)) < bare.ice_cm(at("a1").wall(:north))
+  expect packed.ice.built_kilograms() > bare.ice.built_kilograms() + 1_000
+  expect packed.snow.water > 0
+}
+
+test "an open vent helps in a frost, and hurts in a thaw" {
+  frost = Weather { celsius: -4, sky: :hazy }
+  expect melted(one_room(:open), 40, frost, 1_500.0) < melted(one_room(:shut), 40, frost, 1_500.0)
+  warm = Weather { celsius: 8, sky: :hazy }
+  expect melted(one_room(:open), 90, warm) > melted(one_room(:night), 90, warm)
+  expect melted(one_room(:night), 90, warm) > melted(one_room(:shut), 90, warm)
+}
+
+test "the thinner a shared wall, the more a party warms the room next door" {
+  next_door = [4_500, 3_000, 2_000].map(kilograms => {
+    var site = drawn(["bb"])
+    melt_to(edit site, at("a1").wall(:east), kilograms)
+    run_week(edit site, dark_day, bitter, 1_500.0).get(at("b1")) else panic("B1 has air")
+  })
+
+  expect next_door[0] + 0.1 < next_door[1] and next_door[1] + 0.1 < next_door[2]
+}
+
+test "the store melts too, once it has warmed" {
+  var site = Building()
+  _ = run_week(edit site, april_day, Weather { celsius: -3, sky: :overcast })
+  expect site.ice.water == 0 and site.ice.store.celsius() > -12.0
+  _ = run_week(edit site, april_day, Weather { celsius: 8, sky: :overcast })
+  expect site.ice.water > 0
+}
