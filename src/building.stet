@@ -69,6 +69,10 @@ pub fn Building.snow_cm(self, slab: Slab) -> Int {
   @snow.piece(slab).kilograms / Material.snow.kilograms_per_cm
 }
 
+pub fn Building.thinnest(self, spot: Spot) -> Slab {
+  spot.slabs().min_by(slab => @ice.piece(slab).kilograms) else panic("a room has five slabs")
+}
+
 // Returns the spot of the room, open or closed, that shares this wall.
 pub fn Building.neighbor(self, spot: Spot, side: Side) -> Spot? {
   other = try spot.beside(side)

@@ -34,6 +34,10 @@ pub fn Hotel.free_rooms(self) -> List<Spot> {
   })
 }
 
+pub fn Hotel.sturdiest_free_room(self) -> Spot? {
+  @free_rooms().max_by(spot => @building.ice_cm(@building.thinnest(spot)))
+}
+
 pub fn Hotel.room_of(self, number: Int) -> Spot? {
   claim if result is some(spot) {
     @stays.get(spot) is some(stay) and stay.party.number == number
