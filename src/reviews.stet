@@ -1,0 +1,113 @@
+// What guests make of their stay.
+import random { Rng }
+import ./building { Room }
+import ./plot { Side }
+import ./week { Log, Visit }
+
+pub type Stars = Int where 1 <= it <= 5
+pub data Review { stars: Stars, comment: Text }
+
+// What guests notice, and the stars that it adds to a plain stay's three. They write about whatever
+// weighs most, and of those the first.
+table Impression | stars: Int {
+  sent_to_town   | -9
+  soaked         | -2
+  family_froze   | -2
+  moved          | -1
+  dripped_on     | -1
+  froze          | -1
+  stuffy         | -1
+  heard_stags    | -1
+  no_suite       | -1
+  no_bar         | -1
+  glare          | -1
+  gloom          | -1
+  saw_it_melt    | 2
+  suite          | 1
+  bar            | 1
+  saw_stars      | 2
+  walls_glowed   | 1
+  slept_well     | 1
+}
+
+table comments(impression: Impression) -> Str {
+  :sent_to_town => "We paid for an ice hotel and got a bus.|Our room is now a pond. So is my suitcase.|The evacuation was very well run. One star."
+  :soaked       => "It rained all week. Indoors.|I have been drier in a canoe.|The reindeer skin floated off on Thursday."
+  :family_froze => "The baby's tears froze. So did ours.|The children have asked to live with their aunt."
+  :moved        => "Woken by a man with a ruler and moved down the hall.|Loved both our rooms. The first has since left."
+  :dripped_on   => "Drip. Drip. Drip. Drip. Drip.|The ceiling kept time on my forehead.|Bring a hat. For bed."
+  :froze        => "I knew it would be cold. I didn't know it would be personal.|My toothpaste shattered.|Shut the vent, I beg you."
+  :stuffy       => "By Wednesday we had breathed all the air twice.|It smelled of wet wool and other people."
+  :heard_stags  => "We know all the words to next door's song now.|The wall is so thin that I've been asked to be best man."
+  :no_suite     => "We had pictured swans. We got a cube.|Romantic, in the way that a freezer is."
+  :no_bar       => "All this ice and nothing to put on it.|NO BAR??"
+  :glare        => "Came for the night sky. Saw a lamp.|Somewhere behind that bulb is the aurora."
+  :gloom        => "Lovely carvings, I'm told. It was too dark to say.|Found the bed by walking into it."
+  :saw_it_melt  => "Splendid ablation! I filled nine jars.|I watched the wall retreat all night. Bliss."
+  :suite        => "There's a carved swan over the bed. I wept, briefly; it froze.|Like sleeping inside a chandelier."
+  :bar          => "The glasses are made of ice, so technically we ate the bar.|Skål! Don't remember the room."
+  :saw_stars    => "Lamps low, and the whole sky came through the roof.|Dark, silent, perfect."
+  :walls_glowed => "At dawn the walls turn blue and the sun comes right through.|So thin that it glows. Go now, while it's there."
+  :slept_well   => "The best sleep of my life.|Crisp, dry and quiet as snowfall.|Woke up feeling beautifully preserved."
+}
+
+const plain_comments = "It was made of ice, as promised.|Cold. Square. Fine.|Glad we did it once."
+
+const drip_liters = 1_500
+const soak_liters = 4_000
+const cold_celsius = -7.0
+const thin_cm = 33
+
+fn impressions(visit: Visit, log: Log) -> List<Impression> {
+  room = log.before.rooms.get(visit.room) else panic("guests sleep in a room")
+  Impression.all.filter(impression => is_felt(impression, visit, room, log))
+}
+
+fn is_felt(impression: Impression, visit: Visit, room: Room, log: Log) -> Bool {
+  kind = visit.party.kind
+  liters = log.drip_liters(visit.room)
+  is_cold = log.night_celsius(visit.room) is some(celsius) and celsius < cold_celsius
+  match impression {
+    :sent_to_town => visit.was_sent_to_town
+    :soaked => kind != :glaciologist and liters >= soak_liters
+    :family_froze => kind == :family and is_cold
+    :moved => visit.was_moved
+    :dripped_on => kind != :glaciologist and drip_liters <= liters < soak_liters
+    :froze => kind != :family and is_cold
+    :stuffy => room.vent == :shut and kind.people >= 3
+    :heard_stags => kind != :stag and hears_stags(visit, log)
+    :no_suite => kind is :honeymoon | :critic and room.kind != :suite
+    :no_bar => kind == :stag and visit.bar_nights == 0
+    :glare => kind == :stargazer and room.lamps == :bright
+    :gloom => kind != :stargazer and room.lamps == :dim
+    :saw_it_melt => kind == :glaciologist and liters >= drip_liters
+    :suite => room.kind == :suite
+    :bar => kind is :stag | :film_crew | :critic and visit.bar_nights > 0
+    :saw_stars => kind == :stargazer and room.lamps == :dim
+    :walls_glowed => log.after.outer_slabs(visit.room).any(slab => {
+      log.after.ice_cm(slab) < thin_cm and log.after.snow_cm(slab) == 0
+    })
+    :slept_well => not is_cold and liters < drip_liters
+  }
+}
+
+fn hears_stags(visit: Visit, log: Log) -> Bool {
+  Side.all.any(side => {
+    log.after.ice_cm(visit.room.wall(side)) < 40 and log.visits.any((_, other) => {
+      other.party.kind == :stag and other.room == visit.room.beside(side)
+    })
+  })
+}
+
+pub fn write(visit: Visit, log: Log, edit rng: Rng) -> Review {
+  felt = impressions(visit, log)
+  stars = (3 + felt.sum(impression => impression.stars)).clamp(1, 5)
+
+  // The comment agrees with the stars, where anything that they felt does.
+  fitting = felt.filter(impression => (impression.stars > 0) == (stars > 3))
+  topic = fitting.max_by(impression => impression.stars.abs())
+  choices = (if topic is some(impression) { comments(impression) } else { plain_comments }).split(
+    '|'
+  ).list()
+  Review { stars, comment: choices[rng.below(choices.size)] }
+}

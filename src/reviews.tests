@@ -1,0 +1,70 @@
+import ./building { Building, Lamps, Vent }
+import ./fixtures { at, drawn, melt_to }
+import ./guests { Kind, Party }
+import ./hotel { Hotel }
+import ./weather { Weather }
+
+const mild = Weather { celsius: -5, sky: :overcast }
+const bitter = Weather { celsius: -16, sky: :overcast }
+const thaw = Weather { celsius: 3, sky: :clear }
+
+fn set_up(plan: Str, vent: Vent = :night, lamps: Lamps = :bright) -> Building {
+  var site = drawn([plan])
+  site.refit(at("a1"), (edit room) => {
+    room.vent = vent
+    room.lamps = lamps
+  })
+
+  site
+}
+
+// Returns what the party in A1 felt, and their stars. A second party would be in B1.
+fn verdict(
+  site: Building,
+  kinds: [Kind],
+  conditions: Weather,
+  day: Int = 0,
+) -> (List<Impression>, Int) {
+  var inn = Hotel(site), rng = random.new(1)
+  for i, kind in kinds {
+    inn.check_in(Party { number: i, name: "Berg", kind, offer: 1 }, at(["a1", "b1"][i]))
+  }
+
+  log = week.run(edit inn, day, conditions)
+  visit = log.visits.get(0) else panic("they checked in")
+  (impressions(visit, log), write(visit, log, edit rng).stars)
+}
+
+test "wishes that are met earn stars, and those that aren't cost them" {
+  expect verdict(set_up("bN"), [:couple], mild) == ([:slept_well], 4)
+  expect verdict(set_up("bN"), [:honeymoon], mild) == ([:no_suite, :slept_well], 3)
+  expect verdict(set_up("sN"), [:honeymoon], mild) == ([:suite, :slept_well], 5)
+  expect verdict(set_up("bN"), [:stag], mild) == ([:no_bar, :slept_well], 3)
+  expect verdict(set_up("brN"), [:stag], mild) == ([:bar, :slept_well], 5)
+  expect verdict(set_up("bN"), [:stargazer], mild) == ([:glare, :slept_well], 3)
+  expect verdict(set_up("bN", lamps: :dim), [:stargazer], mild) == ([:saw_stars, :slept_well], 5)
+  expect verdict(set_up("bN", lamps: :dim), [:film_crew], mild) == ([:gloom, :slept_well], 3)
+}
+
+test "an open vent freezes a family, and a shut one stifles it" {
+  expect verdict(set_up("bN", :open), [:family], bitter) == ([:family_froze], 1)
+  expect verdict(set_up("bN", :shut), [:family], mild) == ([:stuffy, :slept_well], 3)
+}
+
+test "only a glaciologist likes a thaw" {
+  expect verdict(set_up("bN"), [:couple], thaw, 70).0.has(:soaked)
+  expect verdict(set_up("bN"), [:glaciologist], thaw, 70).1 == 5
+}
+
+test "a stag party is heard through a thin wall, but not a thick one" {
+  var site = drawn(["bb", "hS"])
+  expect not verdict(site, [:couple, :stag], mild).0.has(:heard_stags)
+  melt_to(edit site, at("a1").wall(:east), 3_000)
+  expect verdict(site, [:couple, :stag], mild).0.has(:heard_stags)
+}
+
+test "nothing makes up for being sent to town" {
+  var site = set_up("srN")
+  melt_to(edit site, at("a1").roof(), 2_050)
+  expect verdict(site, [each(Kind.all)], thaw, 70).1 == 1
+}
