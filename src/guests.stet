@@ -1,4 +1,5 @@
 // The people who want to stay, and what they pay.
+import random { Rng }
 
 // `gear_watts` is the heat of what they bring along, and `rate` is for a week, in kronor.
 pub table Kind | title: Str     | people: Int | gear_watts: Int | rate: Int | wish: Str {
@@ -19,3 +20,26 @@ pub data Party { number: Int, name: Text, kind: Kind, offer: Int }
 const watts_per_person = 150
 
 pub fn Kind.watts(self) -> Int { @people * watts_per_person + @gear_watts }
+
+// The mean of recent reviews, in tenths of a star.
+pub type Reputation = Int where 10 <= it <= 50
+
+const surnames = "Abara Berg Costa Dubois Eriksson Fraser Gupta Haddad Ito Jansen Kowalski Lind Moreau Novak Okafor Park Quinn Rossi Silva Tanaka Ulrich Virtanen Walsh Yilmaz"
+
+// A good name brings more enquiries and better offers. So does being open when nobody else is.
+pub fn enquiries(week: Int, reputation: Reputation, edit rng: Rng) -> List<Party> {
+  names = rng.sample(surnames.words().list(), 1 + reputation / 6 + rng.below(3))
+  var parties = List<Party>()
+  for i, name in names {
+    kind = Kind.all[rng.below(Kind.all.size)]
+    percent = (100 + 3 * week * week / 2) * (70 + reputation) / 100 * rng.between(90, 110) / 100
+    parties.push(Party {
+      number: i + 1,
+      name,
+      kind,
+      offer: (kind.rate * percent / 100).round_up(100),
+    })
+  }
+
+  parties
+}

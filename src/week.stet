@@ -27,6 +27,7 @@ pub data Log {
   before: Building,
   after: Building,
   last_day: Int,
+  hours: Int = 0,
   incidents: List<(Int, Incident)> = [],  // Each has its day.
   visits: Map<Int, Visit> = Map(),        // by the party's number
   last_guest_night: Int? = none,
@@ -34,7 +35,7 @@ pub data Log {
 }
 
 // The week stops early if the last bedroom closes. The guests who are left check out at its end.
-pub fn run(edit inn: Hotel, first_day: Int, conditions: Weather) -> Log {
+pub fn run(edit inn: Hotel, first_day: Int, conditions: Weather, hours: Int = 7 * 24) -> Log {
   var log = Log {
     weather: conditions,
     before: inn.building,
@@ -47,8 +48,9 @@ pub fn run(edit inn: Hotel, first_day: Int, conditions: Weather) -> Log {
   }
 
   var air = Air()
-  for clock in 12..12 + 7 * 24 {
+  for clock in 12..12 + hours {
     if not has_open_bedroom(inn.building) { break }
+    log.hours += 1
     log.last_day = first_day + clock / 24
     outdoors = conditions.outdoors(log.last_day, clock % 24)
     air = heat.settle_air(inn.building, air, body_heat(inn, outdoors.hour), outdoors)

@@ -1,0 +1,117 @@
+// One game: the hotel, this week's enquiries, and the score so far.
+import random { Rng }
+import ./building { Building, Refusal }
+import ./guests { Party, Reputation }
+import ./hotel { Hotel }
+import ./reviews { Review }
+import ./weather { Weather }
+import ./week { Log, Visit }
+
+pub const upkeep_per_room = 2_000  // kronor a week
+pub const suite_percent = 125
+pub const bar_bill = 150  // kronor a person a night
+
+pub type Phase = building | running | over
+
+pub data Season {
+  seed: Int,
+  hotel: Hotel,
+  phase: Phase = :building,
+  week: Int = 0,
+  enquiries: List<Party> = [],
+  kronor: Int = 0,
+  reputation: Reputation = 30,
+  guest_nights: Int = 0,
+  guest_liters: Int = 0,
+  last_guest_night: Int? = none,
+  today: Int = 0,
+}
+
+pub data Checkout { visit: Visit, review: Review, paid: Int }
+
+// `guest_liters` is how much less would have melted with the beds empty.
+pub data Report { log: Log, checkouts: List<Checkout>, upkeep: Int, guest_liters: Int }
+
+pub fn Season.new(seed: Int) -> Season { Season { seed, hotel: Hotel(Building()) } }
+
+pub fn Season.forecast(self) -> Weather { weather.of_week(@seed, @week).0 }
+
+// Each week has a stream for its weather and one for its guests, so that nothing the player does
+// changes the weather.
+fn Season.guest_rng(self) -> Rng { random.stream(@seed, 2 * @week + 1) }
+
+pub fn Season.open(edit self) {
+  require @phase == :building
+
+  if @hotel.free_rooms().is_empty() {
+    fail Refusal {
+      reason: "You can't open without a bedroom that has a way out, through halls to a door.",
+    }
+  }
+
+  @phase = :running
+  @take_enquiries()
+}
+
+fn Season.take_enquiries(edit self) {
+  var rng = @guest_rng()
+  @enquiries = guests.enquiries(@week, @reputation, edit rng)
+}
+
+// Returns what this week would bring if the forecast were exact.
+pub fn Season.preview(self) -> Log {
+  var inn = copy @hotel
+  week.run(edit inn, @today, @forecast())
+}
+
+pub fn Season.run_week(edit self) -> Report {
+  require @phase == :running
+
+  conditions = weather.of_week(@seed, @week).1
+  var empty = Hotel(@hotel.building)
+  log = week.run(edit @hotel, @today, conditions)
+  without_guests = week.run(edit empty, @today, conditions, log.hours)
+
+  // Guests can save a little ice, by getting a room and its lamps shut down. They get no credit.
+  guest_liters = max(log.after.ice.water - without_guests.after.ice.water, 0)
+
+  var rng = @guest_rng()
+  checkouts = log.visits.values().sorted_by(visit => visit.party.number).map(visit => {
+    Checkout { visit, review: reviews.write(visit, log, edit rng), paid: bill(visit, log.before) }
+  })
+
+  upkeep = if log.last_day > @today { log.before.open_spots().size * upkeep_per_room } else { 0 }
+
+  @kronor += checkouts.sum(checkout => checkout.paid) - upkeep
+  @reputation = reputation_after(@reputation, checkouts)
+  @guest_nights += checkouts.sum(
+    checkout => checkout.visit.nights * checkout.visit.party.kind.people
+  )
+  @guest_liters += guest_liters
+  @last_guest_night = log.last_guest_night else @last_guest_night
+  @today = log.last_day
+  @week += 1
+  if week.has_open_bedroom(@hotel.building) { @take_enquiries() } else { @phase = :over }
+  Report { log, checkouts, upkeep, guest_liters }
+}
+
+// A party pays for the kind of room that it ends up in, and nothing if it was sent to town.
+fn bill(visit: Visit, site: Building) -> Int {
+  claim if visit.was_sent_to_town { result == 0 }
+
+  if visit.was_sent_to_town { return 0 }
+  percent = if site.rooms.get(visit.room)?.kind == :suite { suite_percent } else { 100 }
+  visit.party.offer * percent / 100 + visit.bar_nights * visit.party.kind.people * bar_bill
+}
+
+// The old name counts for eight reviews, and a critic's review for four.
+fn reputation_after(reputation: Reputation, checkouts: [Checkout]) -> Reputation {
+  var total = 8 * reputation, weights = 8
+  for checkout in checkouts {
+    weight = if checkout.visit.party.kind == :critic { 4 } else { 1 }
+    total += weight * 10 * checkout.review.stars
+    weights += weight
+  }
+
+  (total + weights / 2) / weights
+}

@@ -1,0 +1,53 @@
+import ./fixtures { at, drawn, melt_to }
+import ./guests { Kind }
+
+fn opened(site: Building, seed: Int = 1) -> Season {
+  var season = Season { seed, hotel: Hotel(site) }
+  season.open()
+  season
+}
+
+fn party(number: Int, kind: Kind) -> Party { Party { number, name: "Berg", kind, offer: 10_000 } }
+
+expect opened(drawn(["bh"])) fails Refusal { .. }
+
+test "takings are the offers, a quarter more for a suite and the bar bills, less upkeep" {
+  var season = opened(drawn(["brs", " S"]))
+  season.hotel.check_in(party(1, :couple), at("a1"))
+  season.hotel.check_in(party(2, :family), at("c1"))
+  report = season.run_week()
+  expect report.checkouts.map(checkout => checkout.paid) == [10_000 + 2_100, 12_500 + 4_200]
+  expect season.kronor == 28_800 - 4 * 2_000
+  expect (season.week, season.today, season.guest_nights) == (1, 7, 42)
+}
+
+test "a party that's sent to town pays nothing, and a critic's word goes furthest" {
+  var site = drawn(["bN"])
+  melt_to(edit site, at("a1").roof(), 2_100)
+  var season = Season { ..opened(site), week: 13, today: 91 }
+  (kind, reputation) = each((Kind.couple, 28), (Kind.critic, 23))
+  season.hotel.check_in(party(1, kind), at("a1"))
+  expect season.run_week().checkouts[0].paid == 0
+  expect season.phase == :over and season.reputation == reputation
+}
+
+test "guests are blamed for what they melt, and an empty hotel's aren't" {
+  var season = Season { ..opened(drawn(["bN"])), week: 11, today: 77 }
+  expect season.run_week().guest_liters == 0
+  season.hotel.check_in(party(1, :stag), at("a1"))
+  expect season.run_week().guest_liters > 300
+}
+
+test "a preview changes nothing, and a hotel that's left alone closes by June" {
+  var season = opened(drawn(["bN"]), each(0..5))
+  expect season.preview().before == season.hotel.building
+  while season.phase == :running { _ = season.run_week() }
+  expect 59 <= season.today < 120
+}
+
+test "enquiries are numbered from 1, and have different names" (seed: Int, reputation: Reputation) {
+  var rng = random.new(seed)
+  parties = guests.enquiries(12, reputation, edit rng)
+  expect parties.size >= 2 and Set.of(parties.map(one => one.name)).size == parties.size
+  for i, one in parties { expect one.number == i + 1 and one.offer > one.kind.rate }
+}
