@@ -82,3 +82,5 @@ pub fn parse_area(word: Str) -> List<Spot>? {
 }
 
 fn is_between(n: Int, a: Int, b: Int) -> Bool { min(a, b) <= n <= max(a, b) }
+
+pub fn names(spots: [Spot]) -> Text { spots.map(spot => "{spot}").join(" ") }

@@ -1,15 +1,14 @@
-fn names(word: Str) -> Text? {
-  parse_area(word).map(spots => spots.map(s => "{s}").join(" "))
-}
+fn area_names(word: Str) -> Text? { parse_area(word).map(spots => names(spots)) }
 
-expect names("c2") == "C2"
-expect names("G5") == "G5"
-expect names("d3-c2") == "C2 D2 C3 D3"
-expect names("south") == "C4 D4 E4 C5 D5 E5"
-expect names("middle") == "C3 D3 E3"
+expect area_names("c2") == "C2"
+expect area_names("G5") == "G5"
+expect area_names("d3-c2") == "C2 D2 C3 D3"
+expect area_names("south") == "C4 D4 E4 C5 D5 E5"
+expect area_names("middle") == "C3 D3 E3"
 
 test "words that name no place" {
-  expect names(each("", "h1", "a0", "a6", "a11", "a1-", "-a1", "a1-b2-c3", "é", "roof")) is none
+  expect area_names(each("", "h1", "a0", "a6", "a11", "a1-", "-a1", "a1-b2-c3", "é", "roof"))
+    is none
 }
 
 test "the wings cover the plot, and don't overlap" {

@@ -1,7 +1,7 @@
 import ./fixtures { at, drawn, melt_to }
 
 fn route_from(building: Building, name: Str) -> Text? {
-  way_out(building, at(name)).map(route => route.map(spot => "{spot}").join(" "))
+  way_out(building, at(name)).map(route => plot.names(route))
 }
 
 expect route_from(drawn(["bhrE"]), "a1") == "A1 B1 C1 D1"
