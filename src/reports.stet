@@ -1,0 +1,184 @@
+// What the player reads: the briefing before a week, and the news and the drip report after it.
+import unicode
+import ./floor_plan
+import ./plot { Side, Slab, Spot }
+import ./safety
+import ./season { Checkout, Report, Season }
+import ./stock { Stock }
+import ./weather { Weather, date }
+import ./week { Incident, Log }
+
+pub fn briefing(game: Season) -> Text {
+  site = game.hotel.building
+  plan = floor_plan.draw(game.hotel, game.phase == :building)
+  stores = "{account("Ice", site.ice)}\n{account("Snow", site.snow)}"
+  if game.phase == :building {
+    return "{heading("Midwinter")}\n{plan}\n{floor_plan.legend}\n\n{stores}"
+  }
+
+  """
+    {heading("Week {game.week + 1}, from {date(game.today)}")}
+    {plan}
+    {floor_plan.legend}
+
+    {stores}
+    Purse {kronor(game.kronor)}. Reputation {stars(game.reputation)}. Forecast: {describe(game.forecast())}.
+
+    {enquiries(game)}
+    """
+}
+
+fn heading(title: Str) -> Text { "══ {title} {"═".repeat(72 - title.size)}" }
+fn kronor(amount: Int) -> Text { "{amount.with_commas()} kr" }
+fn stars(tenths: Int) -> Text { "{tenths / 10}.{tenths % 10} stars" }
+fn describe(conditions: Weather) -> Text { "{conditions.sky.name}, {conditions.celsius}°C" }
+
+fn account(name: Str, stock: Stock) -> Text {
+  built = stock.built_kilograms().with_commas()
+  stored = stock.store.kilograms.with_commas()
+  "{name}: {built} wall + {stored} store + {stock.water.with_commas()} water = {stock.harvest.with_commas()} kg"
+}
+
+fn enquiries(game: Season) -> Text {
+  var rows: List<List<Text>> = [["#", "Enquiry", "", "Beds", "Heat", "Offer", "Hopes for", "Room"]]
+  for party in game.enquiries {
+    rows.push([
+      "{party.number}",
+      party.name,
+      party.kind.title,
+      "{party.kind.people}",
+      "{party.kind.watts()} W",
+      kronor(party.offer),
+      party.kind.wish,
+      if game.hotel.room_of(party.number) is some(room) { "{room}" } else { "-" },
+    ])
+  }
+
+  unicode.format_table(rows, [:right, :left, :left, :right, :right, :right]).trim_end()
+}
+
+pub fn of_week(report: Report) -> Text {
+  log = report.log
+  var parts: List<Text> = ["The week turned out {describe(log.weather)}."]
+  if not log.incidents.is_empty() { parts.push(incidents(log)) }
+  if not report.checkouts.is_empty() {
+    parts.push("GUEST BOOK\n{report.checkouts.map(checkout => comment(checkout)).join("\n")}")
+  }
+
+  melted = log.after.ice.water - log.before.ice.water
+  takings = report.checkouts.sum(checkout => checkout.paid)
+  parts.push("""
+    DRIP REPORT
+    {drip_table(log)}
+    {melted.with_commas()} liters of ice melted, {report.guest_liters.with_commas()} of them thanks to your guests.
+    Takings {kronor(takings)}, upkeep {kronor(report.upkeep)}.
+    """)
+  parts.join("\n\n")
+}
+
+fn comment(checkout: Checkout) -> Text {
+  rating = "★".repeat(checkout.review.stars) + "☆".repeat(5 - checkout.review.stars)
+  "{rating} {checkout.visit.party.name}, {checkout.visit.room}: \"{checkout.review.comment}\""
+}
+
+fn incidents(log: Log) -> Text {
+  log.incidents.map(((day, incident)) => "! {date(day)}: {news(incident)}").join("\n")
+}
+
+fn news(incident: Incident) -> Text {
+  match incident {
+    :condemned(room, slab) =>
+      "{room} is condemned. Its {slab_name(room, slab)} is under {safety.safe_cm} cm."
+    :moved(party, from, to) => "{party.name} has to move from {from} to {to}."
+    :sent_to_town(party, from) =>
+      "{party.name} has to leave {from}, and is bused to town with a refund."
+  }
+}
+
+fn slab_name(room: Spot, slab: Slab) -> Text {
+  side = Side.all.first_where(one => room.wall(one) == slab) else return "roof"
+  "{side.name} wall"
+}
+
+// It has a row for each room that was open when the week began.
+fn drip_table(log: Log) -> Text {
+  var rows: List<List<Text>> = [
+    ["Room", "Vent", "Lamps", "Night", "Liters", "Roof", "N", "E", "W", "S", "Fastest loss", ""],
+  ]
+  for spot in log.before.open_spots() {
+    room = log.before.rooms.get(spot) else panic("an open spot has a room")
+    night: Text = if log.night_celsius(spot) is some(celsius) {
+      "{whole_degrees(celsius)}°"
+    } else {
+      ""
+    }
+
+    var row: List<Text> = [
+      "{spot}",
+      room.vent.name,
+      room.lamps.name,
+      night,
+      log.drip_liters(spot).with_commas(),
+    ]
+    for slab in spot.slabs() { row.push("{log.after.ice_cm(slab)}") }
+    rows.push(row + [fastest_loss(log, spot), warning(log, spot)])
+  }
+
+  right: List<unicode.Align> = List.filled(7, :right)
+  unicode.format_table(rows, [:left, :left, :left] + right).trim_end()
+}
+
+fn whole_degrees(celsius: F64) -> Int {
+  celsius.round().to_int() else panic("a room's air is finite")
+}
+
+fn lost_cm(log: Log, slab: Slab) -> Int { log.before.ice_cm(slab) - log.after.ice_cm(slab) }
+
+fn fastest_loss(log: Log, spot: Spot) -> Text {
+  slab = spot.slabs().max_by(one => lost_cm(log, one)) else panic("a room has five slabs")
+  if lost_cm(log, slab) == 0 {
+    ""
+  } else {
+    "{lost_cm(log, slab)} cm {slab_name(spot, slab).cut(' ').0}"
+  }
+}
+
+// A room is at risk if another week like this one would take it close to the limit.
+fn warning(log: Log, spot: Spot) -> Text {
+  if not log.after.is_open(spot) { return "CLOSED" }
+  is_at_risk =
+    spot.slabs().any(slab => log.after.ice_cm(slab) - lost_cm(log, slab) < safety.safe_cm + 3)
+  if is_at_risk { "AT RISK" } else { "" }
+}
+
+pub fn closing(game: Season) -> Text {
+  last_night: Text = if game.last_guest_night is some(day) {
+    "Your last guests slept on the night of {date(day)}. {epitaph(day)}"
+  } else {
+    "Nobody ever slept in it. It was more of a sculpture."
+  }
+
+  """
+    {heading("The last room closed on {date(game.today)}")}
+    {last_night}
+    {game.guest_nights.with_commas()} guest nights melted {game.guest_liters.with_commas()} liters of your hotel.
+    You leave with {kronor(game.kronor)} and {stars(game.reputation)}.
+    {account("Ice", game.hotel.building.ice)}
+    The river will have it all back by midsummer. To play this winter again: --seed {game.seed}
+    """
+}
+
+// Day 59 is 1 April, and day 89 is 1 May.
+fn epitaph(day: Int) -> Str {
+  if day < 59 {
+    "April never came."
+  } else if day < 74 {
+    "You saw April in."
+  } else if day < 89 {
+    "An ice hotel in late April!"
+  } else if day < 110 {
+    "In May! The town is talking."
+  } else {
+    "The birches were in leaf."
+  }
+}

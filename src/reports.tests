@@ -1,0 +1,41 @@
+import ./fixtures { at, drawn, melt_to }
+import ./guests { Party }
+import ./hotel { Hotel }
+
+// It's late April, and Berg has the only bedroom, whose south wall is nearly gone.
+fn last_week() -> (Season, Report) {
+  var site = drawn(["bN"])
+  melt_to(edit site, at("a1").wall(:south), 2_400)
+  var game = Season { seed: 1, hotel: Hotel(site), week: 11, today: 77 }
+  game.open()
+  game.hotel.check_in(Party { number: 1, name: "Berg", kind: :couple, offer: 9_000 }, at("a1"))
+  report = game.run_week()
+  (game, report)
+}
+
+test "the ice account adds up as it's printed" {
+  line = account("Ice", last_week().0.hotel.building.ice)
+  [wall, store, water, total] = line.replace(",", "")
+      .words()
+      .filter_map(word => word.to_int()) else {
+    panic("it has four numbers")
+  }
+
+  expect wall > 0 and store > 0 and water > 0 and wall + store + water == total == 300_000
+}
+
+test "a bad week is reported" {
+  text = of_week(last_week().1)
+  expect text.contains("April: A1 is condemned. Its south wall is under 20 cm.\n")
+  expect text.contains("April: Berg has to leave A1, and is bused to town with a refund.\n")
+  expect text.contains("★☆☆☆☆ Berg, A1: ")
+  expect text.contains("Takings 0 kr, upkeep 4,000 kr.")
+  expect text.lines().any(line => line.starts_with("A1") and line.ends_with("CLOSED"))
+}
+
+test "the closing words go by the last guests, and not the last room" {
+  game = last_week().0
+  expect closing(game).contains("An ice hotel in late April!")
+  expect closing(Season { ..game, last_guest_night: 58 }).contains("31 March. April never came.")
+  expect closing(Season { ..game, last_guest_night: none }).contains("Nobody ever slept")
+}
