@@ -1,0 +1,45 @@
+// These tests run the real main on a simulated machine.
+import server/scenarios { CommandResult, becomes_true, run_command, start_command }
+
+fn play(input: [u8]) -> Text {
+  result = run_command("--seed 7", input: input)
+  expect result.exit_code == 0 and result.stderr == ""
+  result.stdout
+}
+
+test "a season runs until the last room closes, and a seed repeats it" with scenarios {
+  scenarios.run(main, autostart: false, () => {
+    input = "sample\nnext\n" + "book all\nnext\n".repeat(20)
+    output = play(input)
+    expect output.count("The last room closed") == 1 and output.ends_with("--seed 7\n\n")
+    expect output.contains("GUEST BOOK") and output.contains("DRIP REPORT")
+    expect play(input) == output
+  })
+}
+
+test "closing every room ends the season, and so does quitting" with scenarios {
+  scenarios.run(main, autostart: false, () => {
+    expect play("sample\nnext\nclose all\nnext\n").contains("The last room closed on 1 February")
+    expect play("quit\nhelp\n").ends_with("You leave the hotel to the sun.\n\n")
+  })
+}
+
+test "nonsense is refused, and the game goes on" with scenarios {
+  scenarios.run(main, autostart: false, () => {
+    output = play(concat([[0xff, 0x1b, '\n'], "next\r\nsample"]))
+    expect output.contains("That isn't a command.") and output.contains("You can't open without")
+    expect output.contains("The architect's plan is up")
+    expect run_command("--seed x").exit_code == 2
+  })
+}
+
+test "each line is answered before the next is read" with scenarios {
+  scenarios.run(main, autostart: false, () => {
+    game = start_command("")
+    expect becomes_true(1s, () => game.stdout().contains("To begin"))
+    game.type_text("help\n")
+    expect becomes_true(1s, () => game.stdout().contains("PLACES are"))
+    game.close_input()
+    expect game.wait_for_exit(1s) == 0
+  })
+}
