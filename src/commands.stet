@@ -3,7 +3,7 @@ import ./building { Kind, Lamps, Refusal, Thickness, Vent }
 import ./orders { Order }
 import ./plot { Side, Spot }
 
-pub type Command = order(Order) | next | plan | help | quit
+pub type Command = order(Order) | next | forecast | undo | plan | help | quit
 
 const default_snow_cm = 30
 
@@ -20,6 +20,8 @@ table Verb | usage: Str                    | meaning: Str {
   close    | "close PLACES"                | "give rooms up for good, but leave them as shade"
   quarry   | "quarry PLACES"               | "give rooms up, and saw them into the store"
   next     | "next"                        | "open the hotel, or let the week go by"
+  forecast | "forecast"                    | "this week's drip report, if the forecast holds"
+  undo     | "undo"                        | "take back an order from this week"
   plan     | "plan"                        | "show the floor plan and the bookings"
   help     | "help"                        | "show this"
   quit     | "quit"                        | "walk away"
@@ -71,6 +73,8 @@ fn parse_arguments(verb: Verb, words: [Str]) -> Command? {
     (:close, _) => :order(:close(try parse_places(words)))
     (:quarry, _) => :order(:quarry(try parse_places(words)))
     (:next, []) => :next
+    (:forecast, []) => :forecast
+    (:undo, []) => :undo
     (:plan, []) => :plan
     (:help, _) => :help
     (:quit, []) => :quit

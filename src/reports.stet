@@ -76,6 +76,20 @@ pub fn of_week(report: Report) -> Text {
   parts.join("\n\n")
 }
 
+pub fn forecast(log: Log) -> Text {
+  trouble: Text = if log.incidents.is_empty() {
+    "Every room lasts the week."
+  } else {
+    incidents(log)
+  }
+
+  """
+    If the week is {describe(log.weather)} (it may be 2° off, and the sky may change):
+    {drip_table(log)}
+    {trouble}
+    """
+}
+
 fn comment(checkout: Checkout) -> Text {
   rating = "★".repeat(checkout.review.stars) + "☆".repeat(5 - checkout.review.stars)
   "{rating} {checkout.visit.party.name}, {checkout.visit.room}: \"{checkout.review.comment}\""

@@ -1,13 +1,14 @@
 // The conversation with the player: a line comes in, and a reply goes out.
-import ./building
+import ./building { Refusal }
 import ./commands { Command }
-import ./orders
+import ./orders { Order }
 import ./reports
 import ./safety
 import ./season { Season }
 import ./week
 
-pub type Session { game: Season, has_quit: Bool = false }
+// `earlier` has the game as it was before each of this week's orders.
+pub type Session { game: Season, earlier: List<Season> = [], has_quit: Bool = false }
 
 pub fn Session.new(seed: Int) -> Session { Session { game: Season(seed) } }
 
@@ -47,13 +48,19 @@ pub fn Session.respond(edit self, line: Str) -> Text? {
 
 fn Session.obey(edit self, command: Command) -> Text {
   match command {
-    :order(order) => {
-      reply = orders.carry_out(edit @game, order)
-      if @game.phase == :building { return "{reports.briefing(@game)}\n\n{reply}" }
-      if week.has_open_bedroom(@game.hotel.building) { return reply }
-      "{reply}\nNo bedroom is left, so next will end the season."
-    }
+    :order(order) => @give(order)
     :next => @advance()
+    :forecast => {
+      if not week.has_open_bedroom(@game.hotel.building) {
+        fail Refusal { reason: "There's no bedroom." }
+      }
+
+      reports.forecast(@game.preview())
+    }
+    :undo => {
+      @game = @earlier.pop() else fail Refusal { reason: "There's no order to take back." }
+      "{reports.briefing(@game)}\n\nYour last order is taken back."
+    }
     :plan => reports.briefing(@game)
     :help => commands.help()
     :quit => {
@@ -63,16 +70,27 @@ fn Session.obey(edit self, command: Command) -> Text {
   }
 }
 
+fn Session.give(edit self, order: Order) -> Text {
+  before = copy @game
+  reply = orders.carry_out(edit @game, order)
+  @earlier.push(before)
+  if @game.phase == :building { return "{reports.briefing(@game)}\n\n{reply}" }
+  if week.has_open_bedroom(@game.hotel.building) { return reply }
+  "{reply}\nNo bedroom is left, so next will end the season. You can still undo."
+}
+
 fn Session.advance(edit self) -> Text {
   if @game.phase == :building {
     @game.open()
+    @earlier.clear()
     return "{reports.briefing(@game)}\n\n{prompt}"
   }
 
   report = @game.run_week()
+  @earlier.clear()
   news = if report.log.hours > 0 { "{reports.of_week(report)}\n\n" } else { "" }
   if @game.phase == :over { return news + reports.closing(@game) }
   "{news}{reports.briefing(@game)}\n\n{prompt}"
 }
 
-const prompt = "Now: book, vent, lamps, patch, snow, close or quarry. Then next."
+const prompt = "Now: book, vent, lamps, patch, snow, close, quarry or forecast. Then next."
