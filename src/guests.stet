@@ -6,8 +6,8 @@ pub table Kind | title: Str     | people: Int | gear_watts: Int | rate: Int | wi
   couple       | "couple"       | 2           | 0               | 9_000     | "a quiet night"
   honeymoon    | "honeymoon"    | 2           | 150             | 13_000    | "a suite"
   family       | "family"       | 4           | 50              | 15_000    | "not to freeze"
-  stag         | "stag party"   | 5           | 300             | 22_000    | "a bar"
-  film_crew    | "film crew"    | 3           | 900             | 24_000    | "bright lamps"
+  stag         | "stag party"   | 5           | 500             | 22_000    | "a bar"
+  film_crew    | "film crew"    | 3           | 1_500           | 24_000    | "bright lamps"
   stargazer    | "stargazer"    | 1           | 0               | 6_000     | "dim lamps"
   glaciologist | "glaciologist" | 1           | 0               | 4_000     | "to see it melt"
   critic       | "critic"       | 1           | 0               | 3_000     | "perfection"
@@ -17,7 +17,7 @@ pub table Kind | title: Str     | people: Int | gear_watts: Int | rate: Int | wi
 pub data Party { number: Int, name: Text, kind: Kind, offer: Int }
 
 // A body, with its hot drinks and wet boots.
-const watts_per_person = 150
+const watts_per_person = 350
 
 pub fn Kind.watts(self) -> Int { @people * watts_per_person + @gear_watts }
 
@@ -32,7 +32,7 @@ pub fn enquiries(week: Int, reputation: Reputation, edit rng: Rng) -> List<Party
   var parties = List<Party>()
   for i, name in names {
     kind = Kind.all[rng.below(Kind.all.size)]
-    percent = (100 + 3 * week * week / 2) * (70 + reputation) / 100 * rng.between(90, 110) / 100
+    percent = (100 + week.pow(3) / 4) * (70 + reputation) / 100 * rng.between(90, 110) / 100
     parties.push(Party {
       number: i + 1,
       name,

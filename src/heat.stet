@@ -7,7 +7,7 @@ import ./weather { Outdoors }
 
 const slab_area = 11.0
 const indoor_resistance = 0.13
-const outdoor_resistance = 0.1
+const outdoor_resistance = 0.18
 const kilojoules_per_watt_hour = 3.6
 
 // The temperature of each room's air. Air holds so little heat that it settles within the hour.
@@ -19,7 +19,7 @@ table conductivity(material: Material) -> F64 {
 }
 
 table sunlight_absorbed(material: Material) -> F64 {
-  :ice  => 0.3
+  :ice  => 0.25
   :snow => 0.12
 }
 
@@ -66,7 +66,7 @@ fn draft_conductance(cm: Int) -> F64 {
   120.0 * max(1.0 - F64(cm) / F64(building.new_slab_cm), 0.0).powi(2)
 }
 
-fn sunlight_passed(cm: Int) -> F64 { 0.3 * (F64(cm) / -30.0).exp() }
+fn sunlight_passed(cm: Int) -> F64 { 0.2 * (F64(cm) / -30.0).exp() }
 
 fn fresh_air_conductance(room: Room, hour: Int) -> F64 {
   is_venting = match room.vent {
@@ -83,7 +83,7 @@ fn lamp_watts(room: Room) -> F64 {
   bright = match room.kind {
     :hall => 120.0
     :bedroom => 200.0
-    :suite => 400.0
+    :suite => 700.0
     :bar => 500.0
   }
 
@@ -178,6 +178,6 @@ pub fn pass_hour(edit site: Building, air: Air, outdoors: Outdoors) {
 // A store is a heap in a shed, so it's out of the sun, and its surface goes by its size.
 fn heat_into_store(store: Ice, outdoors: Outdoors) -> Int {
   var around = Surroundings {}
-  around.touch(0.6 * F64(store.kilograms).pow(2.0 / 3.0), outdoors.celsius)
+  around.touch(1.2 * F64(store.kilograms).pow(2.0 / 3.0), outdoors.celsius)
   around.kilojoules_into(store)
 }

@@ -53,8 +53,8 @@ table comments(impression: Impression) -> Str {
 
 const plain_comments = "It was made of ice, as promised.|Cold. Square. Fine.|Glad we did it once."
 
-const drip_liters = 1_500
-const soak_liters = 4_000
+const drip_liters = 2_000
+const soak_liters = 5_000
 const cold_celsius = -7.0
 const thin_cm = 33
 

@@ -52,8 +52,10 @@ test "an open vent freezes a family, and a shut one stifles it" {
 }
 
 test "only a glaciologist likes a thaw" {
-  expect verdict(set_up("bN"), [:couple], thaw, 70).0.has(:soaked)
-  expect verdict(set_up("bN"), [:glaciologist], thaw, 70).1 == 5
+  hard_thaw = Weather { ..thaw, celsius: 8 }
+  expect verdict(set_up("bN"), [:couple], thaw, 70) == ([:dripped_on, :walls_glowed], 3)
+  expect verdict(set_up("bN"), [:couple], hard_thaw, 70) == ([:soaked, :walls_glowed], 2)
+  expect verdict(set_up("bN"), [:glaciologist], each(thaw, hard_thaw), 70).1 == 5
 }
 
 test "a stag party is heard through a thin wall, but not a thick one" {

@@ -63,7 +63,7 @@ pub fn of_week(seed: Int, week: Int) -> (Weather, Weather) {
 }
 
 fn usual_celsius(day: Int) -> Int {
-  celsius = 3.0 - 14.0 * (tau * F64(day + 14) / 365.0).cos()
+  celsius = 4.0 - 13.0 * (tau * F64(day + 18) / 365.0).cos()
   celsius.round().to_int() else panic("a cosine is finite")
 }
 
