@@ -83,6 +83,8 @@ pub fn Building.neighbor(self, spot: Spot, side: Side) -> Spot? {
 pub fn Building.build(edit self, spot: Spot, kind: Kind) {
   require not @rooms.has(spot)
 
+  claim every other, room in old @rooms { @rooms.get(other) == room }
+
   slab_weight = new_slab_cm * Material.ice.kilograms_per_cm
   missing = spot.slabs().filter(slab => not @ice.built.has(slab))
   if missing.size * slab_weight > @ice.store.kilograms {
