@@ -30,28 +30,103 @@ table Impression | stars: Int {
   slept_well     | 1
 }
 
-table comments(impression: Impression) -> Str {
-  :sent_to_town => "We paid for an ice hotel and got a bus.|Our room is now a pond. So is my suitcase.|The evacuation was very well run. One star."
-  :soaked       => "It rained all week. Indoors.|I have been drier in a canoe.|The reindeer skin floated off on Thursday."
-  :family_froze => "The baby's tears froze. So did ours.|The children have asked to live with their aunt."
-  :moved        => "Woken by a man with a ruler and moved down the hall.|Loved both our rooms. The first has since left."
-  :dripped_on   => "Drip. Drip. Drip. Drip. Drip.|The ceiling kept time on my forehead.|Bring a hat. For bed."
-  :froze        => "I knew it would be cold. I didn't know it would be personal.|My toothpaste shattered.|Shut the vent, I beg you."
-  :stuffy       => "By Wednesday we had breathed all the air twice.|It smelled of wet wool and other people."
-  :heard_stags  => "We know all the words to next door's song now.|The wall is so thin that I've been asked to be best man."
-  :no_suite     => "We had pictured swans. We got a cube.|Romantic, in the way that a freezer is."
-  :no_bar       => "All this ice and nothing to put on it.|NO BAR??"
-  :glare        => "Came for the night sky. Saw a lamp.|Somewhere behind that bulb is the aurora."
-  :gloom        => "Lovely carvings, I'm told. It was too dark to say.|Found the bed by walking into it."
-  :saw_it_melt  => "Splendid ablation! I filled nine jars.|I watched the wall retreat all night. Bliss."
-  :suite        => "There's a carved swan over the bed. I wept, briefly; it froze.|Like sleeping inside a chandelier."
-  :bar          => "The glasses are made of ice, so technically we ate the bar.|Skål! Don't remember the room."
-  :saw_stars    => "Lamps low, and the whole sky came through the roof.|Dark, silent, perfect."
-  :walls_glowed => "At dawn the walls turn blue and the sun comes right through.|So thin that it glows. Go now, while it's there."
-  :slept_well   => "The best sleep of my life.|Crisp, dry and quiet as snowfall.|Woke up feeling beautifully preserved."
+fn comments(impression: Impression) -> List<Text> {
+  match impression {
+    :sent_to_town => [
+      "We paid for an ice hotel and got a bus.",
+      "Our room is now a pond. So is my suitcase.",
+      "The evacuation was very well run. One star.",
+      "We checked in, and then the room checked out.",
+      "The motel in town has lovely, permanent walls.",
+      "We were shown the way out, which was safe, and that's all.",
+    ]
+    :soaked => [
+      "It rained all week. Indoors.",
+      "I have been drier in a canoe.",
+      "The reindeer skin floated off on Thursday.",
+      "Every room has running water.",
+      "I dreamed I was a salmon, and woke up unsure.",
+      "Please excuse the ink. It has run.",
+    ]
+    :family_froze => [
+      "The baby's tears froze. So did ours.",
+      "The children have asked to live with their aunt.",
+    ]
+    :moved => [
+      "Woken by a man with a ruler and moved down the hall.",
+      "Loved both our rooms. The first has since left.",
+      "Two rooms for the price of one, if not at once.",
+    ]
+    :dripped_on => [
+      "Drip. Drip. Drip. Drip. Drip.",
+      "The ceiling kept time on my forehead.",
+      "Bring a hat. For bed.",
+      "Moved the bed three times. The drip came too.",
+      "My glass was fuller in the morning.",
+      "The bucket was a thoughtful touch.",
+    ]
+    :froze => [
+      "I knew it would be cold. I didn't know it would be personal.",
+      "My toothpaste shattered.",
+      "Shut the vent, I beg you.",
+      "Wore everything I own, and the suitcase.",
+    ]
+    :stuffy => [
+      "By Wednesday we had breathed all the air twice.",
+      "It smelled of wet wool and other people.",
+      "Is the vent only for show?",
+    ]
+    :heard_stags => [
+      "We know all the words to next door's song now.",
+      "The wall is so thin that I've been asked to be best man.",
+    ]
+    :no_suite => [
+      "We had pictured swans. We got a cube.",
+      "Romantic, in the way that a freezer is.",
+    ]
+    :no_bar => ["All this ice and nothing to put on it.", "NO BAR??"]
+    :glare => ["Came for the night sky. Saw a lamp.", "Somewhere behind that bulb is the aurora."]
+    :gloom => [
+      "Lovely carvings, I'm told. It was too dark to say.",
+      "Found the bed by walking into it.",
+      "Said good night to a sculpture by mistake.",
+    ]
+    :saw_it_melt => [
+      "Splendid ablation! I filled nine jars.",
+      "I watched the wall retreat all night. Bliss.",
+    ]
+    :suite => [
+      "There's a carved swan over the bed. I wept, briefly; it froze.",
+      "Like sleeping inside a chandelier.",
+      "We felt like royalty, kept fresh.",
+    ]
+    :bar => [
+      "The glasses are made of ice, so technically we ate the bar.",
+      "Skål! Don't remember the room.",
+      "Asked for it on the rocks. Got it in one.",
+    ]
+    :saw_stars => ["Lamps low, and the whole sky came through the roof.", "Dark, silent, perfect."]
+    :walls_glowed => [
+      "At dawn the walls turn blue and the sun comes right through.",
+      "So thin that it glows. Go now, while it's there.",
+      "Like waking up inside a sapphire.",
+    ]
+    :slept_well => [
+      "The best sleep of my life.",
+      "Crisp, dry and quiet as snowfall.",
+      "Woke up feeling beautifully preserved.",
+      "Nine hours, and not a sound but the frost.",
+      "Warm nose, cold pillow. Both sides!",
+      "We're ripping out the radiators at home.",
+    ]
+  }
 }
 
-const plain_comments = "It was made of ice, as promised.|Cold. Square. Fine.|Glad we did it once."
+const plain_comments: List<Text> = [
+  "It was made of ice, as promised.",
+  "Cold. Square. Fine.",
+  "Glad we did it once.",
+]
 
 const drip_liters = 2_000
 const soak_liters = 5_000
@@ -99,15 +174,16 @@ fn hears_stags(visit: Visit, log: Log) -> Bool {
   })
 }
 
-pub fn write(visit: Visit, log: Log, edit rng: Rng) -> Review {
+// `page` has this week's comments so far. A guest only repeats one if there's nothing else to say.
+pub fn write(visit: Visit, log: Log, page: [Text], edit rng: Rng) -> Review {
   felt = impressions(visit, log)
   stars = (3 + felt.sum(impression => impression.stars)).clamp(1, 5)
 
   // The comment agrees with the stars, where anything that they felt does.
   fitting = felt.filter(impression => (impression.stars > 0) == (stars > 3))
   topic = fitting.max_by(impression => impression.stars.abs())
-  choices = (if topic is some(impression) { comments(impression) } else { plain_comments }).split(
-    '|'
-  ).list()
+  sayings = if topic is some(impression) { comments(impression) } else { plain_comments }
+  unsaid = sayings.filter(saying => not page.has(saying))
+  choices = if unsaid.is_empty() { sayings } else { unsaid }
   Review { stars, comment: choices[rng.below(choices.size)] }
 }

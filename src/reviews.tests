@@ -32,7 +32,7 @@ fn verdict(
 
   log = week.run(edit inn, day, conditions)
   visit = log.visits.get(0) else panic("they checked in")
-  (impressions(visit, log), write(visit, log, edit rng).stars)
+  (impressions(visit, log), write(visit, log, [], edit rng).stars)
 }
 
 test "wishes that are met earn stars, and those that aren't cost them" {

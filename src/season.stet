@@ -75,11 +75,7 @@ pub fn Season.run_week(edit self) -> Report {
   // Guests can save a little ice, by getting a room and its lamps shut down. They get no credit.
   guest_liters = max(log.after.ice.water - without_guests.after.ice.water, 0)
 
-  var rng = @guest_rng()
-  checkouts = log.visits.values().sorted_by(visit => visit.party.number).map(visit => {
-    Checkout { visit, review: reviews.write(visit, log, edit rng), paid: bill(visit, log.before) }
-  })
-
+  checkouts = @checkouts(log)
   upkeep = if log.last_day > @today { log.before.open_spots().size * upkeep_per_room } else { 0 }
 
   @kronor += checkouts.sum(checkout => checkout.paid) - upkeep
@@ -93,6 +89,15 @@ pub fn Season.run_week(edit self) -> Report {
   @week += 1
   if week.has_open_bedroom(@hotel.building) { @take_enquiries() } else { @phase = :over }
   Report { log, checkouts, upkeep, guest_liters }
+}
+
+fn Season.checkouts(self, log: Log) -> List<Checkout> {
+  var rng = @guest_rng(), page = List<Text>()
+  log.visits.values().sorted_by(visit => visit.party.number).map(visit => {
+    review = reviews.write(visit, log, page, edit rng)
+    page.push(review.comment)
+    Checkout { visit, review, paid: bill(visit, log.before) }
+  })
 }
 
 // A party pays for the kind of room that it ends up in, and nothing if it was sent to town.

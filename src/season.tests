@@ -51,3 +51,11 @@ test "enquiries are numbered from 1, and have different names" (seed: Int, reput
   expect parties.size >= 2 and Set.of(parties.map(one => one.name)).size == parties.size
   for i, one in parties { expect one.number == i + 1 and one.offer > one.kind.rate }
 }
+
+test "six parties who had the same week each find their own words" {
+  var season = Season { ..opened(drawn(["bbb", "hhE", "bbb"])), week: 15, today: 105 }
+  for i, room in season.hotel.free_rooms() { season.hotel.check_in(party(i, :stag), room) }
+  checkouts = season.run_week().checkouts
+  expect checkouts.all(checkout => checkout.visit.was_sent_to_town)
+  expect Set.of(checkouts.map(checkout => checkout.review.comment)).size == 6
+}
