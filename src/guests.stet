@@ -21,6 +21,8 @@ const watts_per_person = 350
 
 pub fn Kind.watts(self) -> Int { @people * watts_per_person + @gear_watts }
 
+pub fn Kind.expects_suite(self) -> Bool { self is :honeymoon | :critic }
+
 // The mean of recent reviews, in tenths of a star.
 pub type Reputation = Int where 10 <= it <= 50
 

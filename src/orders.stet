@@ -175,13 +175,16 @@ fn book(edit game: Season, party: Party, spot: Spot) -> Text {
   "{party.name} ({party.kind.title}) is booked into {spot}."
 }
 
+// Suites are kept for those who expect one. Beyond that, the sturdiest room goes first.
 fn book_anywhere(edit game: Season, party: Party) -> Text {
   if game.hotel.room_of(party.number) is some(room) { refuse("{party.name} already has {room}.") }
-  book(
-    edit game,
-    party,
-    game.hotel.sturdiest_free_room() else refuse("There's no room free for {party.name}."),
-  )
+  site = game.hotel.building
+  best = game.hotel.free_rooms().max_by(spot => {
+    is_suite = site.rooms.get(spot)?.kind == :suite
+    (is_suite == party.kind.expects_suite(), site.ice_cm(site.thinnest(spot)))
+  })
+
+  book(edit game, party, best else refuse("There's no room free for {party.name}."))
 }
 
 fn book_best_offers(edit game: Season) -> Text {

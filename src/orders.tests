@@ -84,3 +84,13 @@ test "a canceled booking frees its room" {
   _ = carry_out(edit game, :book(2, at("c2")))
   expect carry_out(edit game, :cancel([2])) == "C2 is free again." and game == sample_hotel()
 }
+
+test "the suite is kept for the honeymoon, though the stags offer more" {
+  var game = sample_hotel()
+  game.enquiries = [
+    Party { number: 1, name: "Berg", kind: :stag, offer: 22_000 },
+    Party { number: 2, name: "Ito", kind: :honeymoon, offer: 13_000 },
+  ]
+  expect carry_out(edit game, :book_all).lines()
+    == ["Berg (stag party) is booked into E2.", "Ito (honeymoon) is booked into C2."]
+}

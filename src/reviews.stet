@@ -151,7 +151,7 @@ fn is_felt(impression: Impression, visit: Visit, room: Room, log: Log) -> Bool {
     :froze => kind != :family and is_cold
     :stuffy => room.vent == :shut and kind.people >= 3
     :heard_stags => kind != :stag and hears_stags(visit, log)
-    :no_suite => kind is :honeymoon | :critic and room.kind != :suite
+    :no_suite => kind.expects_suite() and room.kind != :suite
     :no_bar => kind == :stag and visit.bar_nights == 0
     :glare => kind == :stargazer and room.lamps == :bright
     :gloom => kind != :stargazer and room.lamps == :dim
