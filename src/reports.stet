@@ -1,5 +1,6 @@
 // What the player reads: the briefing before a week, and the news and the drip report after it.
 import unicode
+import ./building { Material }
 import ./floor_plan
 import ./plot { Side, Slab, Spot }
 import ./safety
@@ -68,7 +69,7 @@ pub fn of_week(report: Report) -> Text {
   melted = log.after.ice.water - log.before.ice.water
   takings = report.checkouts.sum(checkout => checkout.paid)
   parts.push("""
-    DRIP REPORT
+    DRIP REPORT, with the centimeters left in each roof and wall
     {drip_table(log)}
     {melted.with_commas()} liters of ice melted, {report.guest_liters.with_commas()} of them thanks to your guests.
     Takings {kronor(takings)}, upkeep {kronor(report.upkeep)}.
@@ -146,10 +147,14 @@ fn whole_degrees(celsius: F64) -> Int {
   celsius.round().to_int() else panic("a room's air is finite")
 }
 
-fn lost_cm(log: Log, slab: Slab) -> Int { log.before.ice_cm(slab) - log.after.ice_cm(slab) }
+// This goes by weight. Thicknesses are rounded down, so one liter can change them by a centimeter.
+fn lost_cm(log: Log, slab: Slab) -> Int {
+  per_cm = Material.ice.kilograms_per_cm
+  (log.melted_kilograms(slab) + per_cm / 2) / per_cm
+}
 
 fn fastest_loss(log: Log, spot: Spot) -> Text {
-  slab = spot.slabs().max_by(one => lost_cm(log, one)) else panic("a room has five slabs")
+  slab = spot.slabs().max_by(one => log.melted_kilograms(one)) else panic("a room has five slabs")
   if lost_cm(log, slab) == 0 {
     ""
   } else {
@@ -174,6 +179,7 @@ pub fn closing(game: Season) -> Text {
 
   """
     {heading("The last room closed on {date(game.today)}")}
+    {floor_plan.draw(game.hotel, false)}
     {last_night}
     {game.guest_nights.with_commas()} guest nights melted {game.guest_liters.with_commas()} liters of your hotel.
     You leave with {kronor(game.kronor)} and {stars(game.reputation)}.

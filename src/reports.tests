@@ -39,3 +39,16 @@ test "the closing words go by the last guests, and not the last room" {
   expect closing(Season { ..game, last_guest_night: 58 }).contains("31 March. April never came.")
   expect closing(Season { ..game, last_guest_night: none }).contains("Nobody ever slept")
 }
+
+test "a few liters aren't reported as a lost centimeter" {
+  before = drawn(["bN"])
+  var thinner = copy before
+  (kilograms, expected) = each((4_494, ""), (4_400, "1 cm roof"), (4_240, "3 cm roof"))
+  melt_to(edit thinner, at("a1").roof(), kilograms)
+  log = Log { weather: Weather { celsius: 0, sky: :clear }, before, after: thinner, last_day: 7 }
+  expect fastest_loss(log, at("a1")) == expected
+}
+
+test "the season ends with a plan of the ruin" {
+  expect closing(last_week().0).contains(each("██ closed ██", "██░░░░░░░░██"))
+}

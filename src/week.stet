@@ -138,11 +138,15 @@ fn rehouse(edit inn: Hotel, party: Party, from: Spot, edit log: Log) {
   log.incidents.push((log.last_day, :moved(party, from, room)))
 }
 
+pub fn Log.melted_kilograms(self, slab: Slab) -> Int {
+  @before.ice.piece(slab).kilograms - @after.ice.piece(slab).kilograms
+}
+
 // Returns the liters that ran off a room's roof and walls. Two rooms split a shared wall's.
 pub fn Log.drip_liters(self, room: Spot) -> Int {
   outer = @before.outer_slabs(room)
   room.slabs().sum(slab => {
-    lost = @before.ice.piece(slab).kilograms - @after.ice.piece(slab).kilograms
+    lost = @melted_kilograms(slab)
     if outer.has(slab) { lost } else { lost / 2 }
   })
 }
