@@ -5,6 +5,7 @@
 - **What if a room turns unsafe with guests in it?** They leave that hour, for another safe bedroom or for town.
 - **Is snow part of the ice?** Here it has an account of its own, under the same rules. A roof counts as wall.
 - **What is a wing?** Here it's a fixed part of the plot: north, south, east, west or middle.
+- **Which is "the last room"?** Here it's the last bedroom or suite. Halls and bars don't keep the season going.
 
 ## Rules that must always hold
 1. Ice melts only after it has warmed to its melting point.
@@ -12,4 +13,16 @@
 3. No guest is ever in a room that's unsafe, or that has no safe way out.
 4. No room is let to two parties at once, and no party has two rooms.
 5. A command that's refused changes nothing.
-6. A room that has closed stays closed, and every season comes to an end.
+6. A room that's closed when a week ends stays closed, and every season comes to an end.
+
+## Other rules
+- Each wall, roof, snowbank and store has one temperature. Water runs off, and never freezes again.
+- A short store goes to the thinnest walls and roofs first.
+- A closed room shades its neighbors and blocks doors until it's quarried, however little is left of it.
+- Building on an open room changes its kind, for no ice. A hall that becomes a bedroom loses its door.
+- An order that makes a booked room unusable puts its party back on the list.
+- `book all` takes the best offers. Unless you name the room, suites are kept for honeymoons and critics while other rooms are free, and the sturdiest room goes first.
+- A party that's sent to town pays nothing, however long it stayed. One that's moved pays for its last room.
+- A critic's review counts as four.
+- The weather depends on the seed alone. A week is within 2°C of its forecast, and its sky may differ.
+- The end of input ends the game, as `quit` does. Nothing is saved.

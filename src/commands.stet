@@ -9,9 +9,9 @@ const default_snow_cm = 30
 
 table Verb | usage: Str                    | meaning: Str {
   sample   | "sample"                      | "put up the architect's plan, on an empty plot"
-  build    | "build KIND PLACES"           | "a bedroom, suite, hall or bar; once open, only hall"
-  door     | "door ROOM [SIDE]"            | "give a hall or bar a door: north, east, west or south"
-  snow     | "snow PLACES [CM]"            | "pack snow on roofs and outer walls, up to 30 cm or CM"
+  build    | "build KIND PLACES"           | "bed, suite, hall or bar; once open, only hall"
+  door     | "door ROOM [SIDE]"            | "in a hall or bar: north, east, west or south"
+  snow     | "snow PLACES [CM]"            | "pack roofs and outer walls, up to 30 cm or CM"
   book     | "book N ROOM"                 | "let a room to enquiry N; or: book 1 3 4, book all"
   cancel   | "cancel N"                    | "put a party back on the list"
   vent     | "vent PLACES shut|night|open" | "let outside air in: never, by night or always"
@@ -32,8 +32,8 @@ pub fn help() -> Text {
   """
     {lines.join("\n")}
 
-    PLACES are rooms (c2 e4), blocks (c2-e3), wings or all. The wings are west (A-B),
-    east (F-G), and between them north (rows 1-2), middle (3) and south (4-5).
+    PLACES are rooms (c2 e4), blocks (c2-e3), wings or all. The wings are west
+    (A-B), east (F-G), and between them north (1-2), middle (3) and south (4-5).
     """
 }
 

@@ -43,3 +43,10 @@ test "each line is answered before the next is read" with scenarios {
     expect game.wait_for_exit(1s) == 0
   })
 }
+
+test "the help and a whole season fit in 80 columns" with scenarios {
+  scenarios.run(main, autostart: false, () => {
+    output = play("help\nsample\nnext\n" + "book all\npatch all\nforecast\nnext\n".repeat(20))
+    expect output.lines().filter(line => line.char_count() > 80) == []
+  })
+}

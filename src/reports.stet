@@ -184,7 +184,8 @@ pub fn closing(game: Season) -> Text {
     {game.guest_nights.with_commas()} guest nights melted {game.guest_liters.with_commas()} liters of your hotel.
     You leave with {kronor(game.kronor)} and {stars(game.reputation)}.
     {account("Ice", game.hotel.building.ice)}
-    The river will have it all back by midsummer. To play this winter again: --seed {game.seed}
+    The river will have it all back by midsummer.
+    To play this winter again: --seed {game.seed}
     """
 }
 

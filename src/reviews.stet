@@ -66,7 +66,7 @@ fn comments(impression: Impression) -> List<Text> {
       "The bucket was a thoughtful touch.",
     ]
     :froze => [
-      "I knew it would be cold. I didn't know it would be personal.",
+      "I knew it'd be cold. I didn't know it would be personal.",
       "My toothpaste shattered.",
       "Shut the vent, I beg you.",
       "Wore everything I own, and the suitcase.",
@@ -96,18 +96,18 @@ fn comments(impression: Impression) -> List<Text> {
       "I watched the wall retreat all night. Bliss.",
     ]
     :suite => [
-      "There's a carved swan over the bed. I wept, briefly; it froze.",
+      "A carved swan over the bed! I wept, briefly. It froze.",
       "Like sleeping inside a chandelier.",
       "We felt like royalty, kept fresh.",
     ]
     :bar => [
-      "The glasses are made of ice, so technically we ate the bar.",
+      "The glasses are ice, so technically we ate the bar.",
       "Skål! Don't remember the room.",
       "Asked for it on the rocks. Got it in one.",
     ]
     :saw_stars => ["Lamps low, and the whole sky came through the roof.", "Dark, silent, perfect."]
     :walls_glowed => [
-      "At dawn the walls turn blue and the sun comes right through.",
+      "At dawn the walls turn blue, and the sun comes through.",
       "So thin that it glows. Go now, while it's there.",
       "Like waking up inside a sapphire.",
     ]

@@ -70,3 +70,7 @@ test "nothing makes up for being sent to town" {
   melt_to(edit site, at("a1").roof(), 2_050)
   expect verdict(site, [each(Kind.all)], thaw, 70).1 == 1
 }
+
+test "every comment fits on a line, after the stars and a name" {
+  expect comments(each(Impression.all)).all(saying => saying.char_count() <= 58)
+}
