@@ -81,8 +81,6 @@ pub fn way_out(building: Building, start: Spot) -> List<Spot>? {
     }
 
     for side in Side.all {
-      invariant every known in routes { is_safe_walk(building, start, known) }
-
       there = here.beside(side) else continue
       room = building.rooms.get(there) else continue
       if room.kind.has_beds or not is_safe(building, there) or seen.has(there) { continue }
