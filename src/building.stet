@@ -1,7 +1,7 @@
 // The rooms, and the ice and snow that they're made of.
 import ./ice { Ice }
 import ./plot { Side, Slab, Spot }
-import ./stock { Stock }
+import ./stock { Stock, is_only_moved }
 
 pub const ice_harvest = 300_000  // kilograms
 pub const snow_harvest = 60_000
@@ -50,6 +50,13 @@ pub type Building {
       if @is_open(spot) { (old self).is_open(spot) }
     }
   }
+
+  claim every method except [warm, warm_stores] { is_unheated(old self, self) }
+
+// None of the ice or the snow has melted, warmed or cooled.
+pub spec fn is_unheated(before: Building, later: Building) -> Bool {
+  is_only_moved(before.ice, later.ice) and is_only_moved(before.snow, later.snow)
+}
 
 pub fn Building.new() -> Building {
   Building { rooms: Map(), ice: Stock(Ice(ice_harvest, 12)), snow: Stock(Ice(snow_harvest, 12)) }
@@ -146,7 +153,7 @@ pub fn Building.warm_stores(edit self, ice_kilojoules: Int, snow_kilojoules: Int
 
 // Goes up a centimeter at a time, so that a short supply goes to the thinnest slabs.
 fn top_up(edit stock: Stock, slabs: [Slab], cm: Thickness, kilograms_per_cm: Int) {
-  claim stock.harvest == old stock.harvest
+  claim stock.harvest == old stock.harvest and is_only_moved(old stock, stock)
 
   for level in 1..=cm {
     for slab in slabs {

@@ -9,8 +9,11 @@ const heat_per_degree = 2
 // `heat` is in kilojoules, counted from solid ice at 0°C. Below zero, it's what the piece still has
 // to take up before it can melt. Above zero, it's a start on melting the next kilogram.
 pub type Ice { pub readonly kilograms: Size = 0, pub readonly heat: Int = 0 }
+  claim if @kilograms == 0 { @heat == 0 }
 
 pub fn Ice.new(kilograms: Size, degrees_of_frost: Size) -> Ice {
+  claim result.kilograms == kilograms and result.heat == -2 * degrees_of_frost * kilograms
+
   Ice { kilograms, heat: -degrees_of_frost * kilograms * heat_per_degree }
 }
 

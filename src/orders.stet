@@ -1,5 +1,5 @@
 // What the player can have done, between one week and the next.
-import ./building { Building, Kind, Lamps, Refusal, Room, Thickness, Vent }
+import ./building { Building, Kind, Lamps, Refusal, Room, Thickness, Vent, is_unheated }
 import ./guests { Party }
 import ./plot { Side, Spot }
 import ./safety
@@ -20,9 +20,16 @@ pub type Order =
   | book_all
   | cancel(List<Int>)
 
+// No water is made, no ice comes nearer to melting, and the date and the score stand still.
+pub spec fn takes_no_time(before: Season, later: Season) -> Bool {
+  is_unheated(before.hotel.building, later.hotel.building)
+    and identical(later, Season { ..before, hotel: later.hotel })
+}
+
 // Carries out all of an order or none of it, and returns what to tell the player.
 pub fn carry_out(edit game: Season, order: Order) -> Text {
   claim if fails { identical(game, old game) }
+  claim takes_no_time(old game, game)
 
   var changed = copy game
   reply = apply(edit changed, order)
@@ -33,6 +40,8 @@ pub fn carry_out(edit game: Season, order: Order) -> Text {
 fn refuse(reason: Str) -> never { fail Refusal { reason } }
 
 fn apply(edit game: Season, order: Order) -> Text {
+  claim takes_no_time(old game, game)
+
   may_build = game.phase == :building
   match order {
     :build(kind, spots) =>
@@ -61,6 +70,8 @@ fn apply(edit game: Season, order: Order) -> Text {
 
 // Parties whose rooms can't be used after the work go back on the list of enquiries.
 fn do_work(edit game: Season, work: fn(edit Building) -> Text fails Refusal) -> Text {
+  claim takes_no_time(old game, game)
+
   var reply = ""
   displaced = game.hotel.alter((edit site) => { reply = work(edit site) })
   for (room, party) in displaced {
@@ -71,6 +82,8 @@ fn do_work(edit game: Season, work: fn(edit Building) -> Text fails Refusal) -> 
 }
 
 fn build(edit site: Building, kind: Kind, spots: [Spot], may_build: Bool) -> Text {
+  claim is_unheated(old site, site)
+
   if not may_build and (kind != :hall or spots.any(spot => not site.rooms.has(spot))) {
     refuse("The builders have gone home. All that you can do now is turn a room into a hall.")
   }
@@ -99,6 +112,8 @@ const sample_plan: List<(Kind, Text)> = [
 ]
 
 fn build_sample(edit site: Building, may_build: Bool) -> Text {
+  claim is_unheated(old site, site)
+
   if not may_build or not site.rooms.is_empty() {
     refuse("The sample needs an empty plot, in midwinter.")
   }
@@ -135,6 +150,8 @@ fn open_rooms(site: Building, spots: [Spot]) -> List<Spot> {
 
 // Returns the names of the rooms that it changed.
 fn refit_all(edit site: Building, spots: [Spot], change: fn(edit Room)) -> Text {
+  claim is_unheated(old site, site)
+
   rooms = open_rooms(site, spots)
   for spot in rooms { site.refit(spot, change) }
   plot.names(rooms)
@@ -159,6 +176,8 @@ fn patch(edit site: Building, spots: [Spot], cm: Thickness) -> Text {
 }
 
 fn quarry(edit site: Building, spots: [Spot]) -> Text {
+  claim is_unheated(old site, site)
+
   rooms = spots.filter(spot => site.rooms.has(spot))
   if rooms.is_empty() { refuse("There's nothing to quarry there.") }
   for spot in rooms { site.quarry(spot) }

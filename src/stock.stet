@@ -11,8 +11,18 @@ pub type Stock {
   claim @built.values().sum(piece => piece.kilograms) + @store.kilograms + @water == @harvest
   claim every method { @harvest == old @harvest }
 
-  // Heat is the only thing that makes water.
-  claim every method except [warm, warm_store] { @water == old @water }
+  // Heat is the only thing that makes water, and ice keeps its cold when it's moved.
+  claim every method except [warm, warm_store] { is_only_moved(old self, self) }
+
+// Material may have changed places, but none has melted, warmed or cooled.
+pub spec fn is_only_moved(before: Stock, later: Stock) -> Bool {
+  later.water == before.water and total_heat(later) == total_heat(before)
+}
+
+spec fn total_heat(stock: Stock) -> Int {
+  opaque
+  stock.built.values().sum(piece => piece.heat) + stock.store.heat
+}
 
 pub fn Stock.new(take harvest: Ice) -> Stock {
   Stock { harvest: harvest.kilograms, built: Map(), store: harvest, water: 0 }
