@@ -9,6 +9,8 @@ import ./week
 
 // `earlier` has the game as it was before each of this week's orders.
 pub type Session { game: Season, earlier: List<Season> = [], has_quit: Bool = false }
+  // `undo` can't turn back time, take back a week's melting or change the score.
+  claim every past in @earlier { orders.takes_no_time(past, @game) }
 
 pub fn Session.new(seed: Int) -> Session { Session { game: Season(seed) } }
 
@@ -38,6 +40,9 @@ pub fn Session.welcome(self) -> Text {
 pub fn Session.respond(edit self, line: Str) -> Text? {
   require not @is_over()
 
+  // Only a command that's understood and accepted changes anything, even what `undo` would do.
+  claim if not Session.obey returned _ { identical(self, old self) }
+
   {
     command = try commands.parse(line)
     @obey(command)
@@ -47,6 +52,22 @@ pub fn Session.respond(edit self, line: Str) -> Text? {
 }
 
 fn Session.obey(edit self, command: Command) -> Text {
+  claim if fails { identical(self, old self) }
+  claim if command is :forecast | :plan | :help { identical(self, old self) }
+
+  // Only `next` lets time pass.
+  claim command is :next or orders.takes_no_time(old @game, @game)
+
+  // `undo` goes back to just before the latest order that it hasn't taken back yet.
+  claim if succeeds and command is :order(_) { identical(@earlier, old @earlier + [old @game]) }
+  claim if command is :undo {
+    if (old @earlier).is_empty() {
+      fails
+    } else {
+      succeeds and identical(@earlier + [@game], old @earlier)
+    }
+  }
+
   match command {
     :order(order) => @give(order)
     :next => @advance()

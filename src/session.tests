@@ -13,6 +13,26 @@ test "undo takes back orders one at a time, and passes over those that were refu
   expect after(["sample", "snow all 50", "undo", "undo"]) == after([])
 }
 
+test "a refused command of any kind keeps the orders that undo can take back" {
+  var session = after(["build hall d2"])
+  (line, reply) = each(
+    ("next", "You can't open without"),
+    ("forecast", "There's no bedroom."),
+    ("vent a1 open", "There's no open room there."),
+    ("melt", "That isn't a command."),
+  )
+  expect session.respond(line) is some(text) and text.starts_with(reply)
+  expect session == after(["build hall d2"])
+  _ = session.respond("undo")
+  expect session == after([])
+}
+
+test "plan shows the briefing again" {
+  var session = after(["sample"])
+  briefing = session.respond("next")
+  expect session.respond("plan") is some(plan) and briefing == "{plan}\n\n{prompt}"
+}
+
 test "undo can't turn back time" {
   var session = after(["sample", "next", "book all", "next"][..each(2, 4)])
   expect session.respond("undo") == "There's no order to take back."
