@@ -65,6 +65,14 @@ pub fn Spot.wall(self, side: Side) -> Slab {
   Slab { x: 2 * @column + 1 + side.across, y: 2 * @row + 1 + side.down }
 }
 
+// The safety rules go by these names, so a slip in them would be a slip in the rules too.
+pub proof fn only_neighbors_share_a_slab(a: Spot, a_side: Side, b: Spot, b_side: Side) {
+  claim (a.roof() == b.roof()) == (a == b)
+  claim a.roof() != b.wall(b_side)
+  claim (a.wall(a_side) == b.wall(b_side))
+    == if a == b { a_side == b_side } else { a.beside(a_side) == b and b.beside(b_side) == a }
+}
+
 pub fn Spot.slabs(self) -> [Slab; 5] {
   [@roof(), @wall(:north), @wall(:east), @wall(:west), @wall(:south)]
 }
