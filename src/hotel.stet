@@ -22,19 +22,40 @@ pub type Hotel { pub readonly building: Building, pub readonly stays: Map<Spot, 
 
 pub fn Hotel.new(take building: Building) -> Hotel { Hotel { building, stays: Map() } }
 
+// The room is a safe bedroom or suite, with a safe way out.
+pub spec fn is_fit_to_let(building: Building, spot: Spot) -> Bool {
+  building.rooms.get(spot) is some(room)
+    and room.kind is :bedroom | :suite
+    and safety.has_way_out(building, spot)
+}
+
+pub spec fn Hotel.is_free(self, spot: Spot) -> Bool {
+  is_fit_to_let(@building, spot) and not @stays.has(spot)
+}
+
 // Returns the way out of a room that guests may sleep in, or none if they may not.
 pub fn bedroom_way_out(building: Building, spot: Spot) -> List<Spot>? {
+  claim (result is not none) == is_fit_to_let(building, spot)
+
   room = try building.rooms.get(spot)
   if room.kind.has_beds { safety.way_out(building, spot) } else { none }
 }
 
 pub fn Hotel.free_rooms(self) -> List<Spot> {
+  claim every spot: Spot { result.has(spot) == @is_free(spot) }
+
   plot.all_spots().filter(spot => {
     not @stays.has(spot) and bedroom_way_out(@building, spot) is not none
   })
 }
 
 pub fn Hotel.sturdiest_free_room(self) -> Spot? {
+  claim if result is some(spot) {
+    @is_free(spot)
+  } else {
+    every spot: Spot { not @is_free(spot) }
+  }
+
   @free_rooms().max_by(spot => @building.ice_cm(@building.thinnest(spot)))
 }
 
@@ -55,6 +76,10 @@ pub fn Hotel.room_of(self, number: Int) -> Spot? {
 // Gives a party a room. If they had another one, they move.
 pub fn Hotel.check_in(edit self, party: Party, spot: Spot) {
   claim if succeeds { @stays.get(spot)?.party == party } else { identical(self, old self) }
+
+  // A party can have any room that's fit to let, unless another party has it.
+  claim succeeds
+    == ((old self).is_free(spot) or (old @stays).get(spot)?.party.number == party.number)
 
   // Nobody else loses their room.
   claim every other, stay in old @stays {
@@ -82,9 +107,23 @@ pub fn Hotel.check_out(edit self, spot: Spot) { _ = @stays.swap_remove(spot) }
 pub fn Hotel.alter<E>(edit self, change: fn(edit Building) fails E) -> List<(Spot, Party)> {
   claim if fails { identical(self, old self) }
 
-  // Nobody loses their room without being reported.
+  // A party keeps its room if that's still fit to let, and is reported if it isn't.
   claim if succeeds {
-    every spot, stay in old @stays { @stays.has(spot) or result.has((spot, stay.party)) }
+    every spot, stay in old @stays {
+      if is_fit_to_let(@building, spot) {
+        @stays.get(spot)?.party == stay.party
+      } else {
+        result.has((spot, stay.party))
+      }
+    }
+  }
+
+  // Nobody else has a room, and nobody else is reported.
+  claim every spot, stay in @stays { (old @stays).get(spot)?.party == stay.party }
+  claim if succeeds {
+    every (spot, party) in result {
+      (old @stays).get(spot)?.party == party and not @stays.has(spot)
+    }
   }
 
   var altered = copy @building
@@ -92,7 +131,22 @@ pub fn Hotel.alter<E>(edit self, change: fn(edit Building) fails E) -> List<(Spo
 
   var stays = Map<Spot, Stay>(), displaced = List<(Spot, Party)>()
   for spot, stay in @stays {
-    invariant every kept, still in stays { @stays.get(kept)?.party == still.party }
+    invariant every kept, still in stays {
+      @stays.get(kept)?.party == still.party and not _rest.has(kept)
+    }
+
+    invariant every (left, party) in displaced {
+      @stays.get(left)?.party == party and not _rest.has(left) and not stays.has(left)
+    }
+
+    invariant every room, had in @stays {
+      _rest.has(room)
+        or if is_fit_to_let(altered, room) {
+          stays.has(room)
+        } else {
+          displaced.has((room, had.party))
+        }
+    }
 
     if bedroom_way_out(altered, spot) is some(way_out) {
       stays[spot] = Stay { party: stay.party, way_out }

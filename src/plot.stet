@@ -27,9 +27,19 @@ pub fn spot_at(column: Int, row: Int) -> Spot? {
 
 // Returns the spots in reading order.
 pub fn all_spots() -> List<Spot> {
+  claim every spot: Spot { result.has(spot) }
+
   var spots = List<Spot>()
   for row in 0..rows {
-    for column in 0..columns { spots.push(Spot { column, row }) }
+    invariant every spot: Spot { spot.row >= row or spots.has(spot) }
+
+    for column in 0..columns {
+      invariant every spot: Spot {
+        spot.row > row or (spot.row == row and spot.column >= column) or spots.has(spot)
+      }
+
+      spots.push(Spot { column, row })
+    }
   }
 
   spots

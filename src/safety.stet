@@ -50,6 +50,7 @@ pub spec fn is_way_out(building: Building, start: Spot, route: [Spot]) -> Bool {
 }
 
 pub spec fn has_way_out(building: Building, start: Spot) -> Bool {
+  opaque
   any route: List<Spot> { is_way_out(building, start, route) }
 }
 
