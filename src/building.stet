@@ -66,7 +66,11 @@ pub fn Building.is_open(self, spot: Spot) -> Bool {
   @rooms.get(spot) is some(room) and room.is_open
 }
 
-pub fn Building.open_spots(self) -> List<Spot> { plot.all_spots().filter(spot => @is_open(spot)) }
+pub fn Building.open_spots(self) -> List<Spot> {
+  claim every spot: Spot { result.has(spot) == @is_open(spot) }
+
+  plot.all_spots().filter(spot => @is_open(spot))
+}
 
 pub fn Building.ice_cm(self, slab: Slab) -> Int {
   @ice.piece(slab).kilograms / Material.ice.kilograms_per_cm

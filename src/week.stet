@@ -36,6 +36,15 @@ pub data Log {
 
 // The week stops early if the last bedroom closes. The guests who are left check out at its end.
 pub fn run(edit inn: Hotel, first_day: Int, conditions: Weather, hours: Int = 7 * 24) -> Log {
+  claim identical(result.before, old inn.building) and identical(result.after, inn.building)
+
+  // No room reopens, and those that are left open are safe.
+  claim every spot: Spot {
+    if inn.building.is_open(spot) { (old inn.building).is_open(spot) }
+  }
+
+  claim if result.hours > 0 { has_only_safe_rooms(inn.building) }
+
   var log = Log {
     weather: conditions,
     before: inn.building,
@@ -68,15 +77,23 @@ pub fn run(edit inn: Hotel, first_day: Int, conditions: Weather, hours: Int = 7 
   log
 }
 
+pub spec fn has_only_safe_rooms(site: Building) -> Bool {
+  every spot: Spot {
+    if site.is_open(spot) { safety.is_sound(site, spot) }
+  }
+}
+
 pub fn has_open_bedroom(site: Building) -> Bool {
   site.rooms.any((_, room) => room.is_open and room.kind.has_beds)
 }
 
 // Guests only go to a bar that's safe and has a way out.
+spec fn is_usable_bar(site: Building, spot: Spot) -> Bool {
+  site.rooms.get(spot) is some(room) and room.kind is :bar and safety.has_way_out(site, spot)
+}
+
 fn usable_bars(site: Building) -> List<Spot> {
-  claim every bar in result {
-    any route: List<Spot> { safety.is_way_out(site, bar, route) }
-  }
+  claim every spot: Spot { result.has(spot) == is_usable_bar(site, spot) }
 
   var bars = List<Spot>()
   for spot, room in site.rooms {
@@ -88,6 +105,8 @@ fn usable_bars(site: Building) -> List<Spot> {
 
 // Guests are out on the fells by day, and spend the early evening in the bar if there is one.
 fn body_heat(inn: Hotel, hour: Int) -> Map<Spot, F64> {
+  claim every place, _ in result { inn.stays.has(place) or is_usable_bar(inn.building, place) }
+
   var watts = Map<Spot, F64>()
   if 10 <= hour < 16 { return watts }
   bars = if 16 <= hour < 20 { usable_bars(inn.building) } else { [] }
@@ -117,7 +136,26 @@ fn Log.note_hour(edit self, inn: Hotel, air: Air, hour: Int) {
 }
 
 fn condemn_unsafe_rooms(edit site: Building, edit log: Log) {
-  for room in site.open_spots() {
+  // A room stays open if, and only if, it's still safe.
+  claim every spot: Spot { site.is_open(spot) == safety.is_sound(old site, spot) }
+  claim identical(site.ice, old site.ice)
+  claim identical(log, Log { ..old log, incidents: log.incidents })
+
+  rooms = site.open_spots()
+  for at, room in rooms {
+    invariant identical(site.ice, old site.ice)
+    invariant every spot: Spot {
+      if site.is_open(spot) { (old site).is_open(spot) }
+    }
+
+    invariant every spot: Spot {
+      if safety.is_sound(old site, spot) { site.is_open(spot) }
+    }
+
+    invariant every spot in rooms[..at] {
+      if site.is_open(spot) { safety.is_sound(old site, spot) }
+    }
+
     if safety.is_safe(site, room) { continue }
     site.refit(room, (edit unsafe) => unsafe.is_open = false) catch _ { panic("the room was open") }
     log.incidents.push((log.last_day, :condemned(room, site.thinnest(room))))
