@@ -45,13 +45,15 @@ pub type Building {
   claim @ice.harvest == 300_000 and @snow.harvest == 60_000
 
   // A room that has closed stays closed, unless a new one is built in its place.
-  claim every method except [build] {
-    every spot: Spot {
-      if @is_open(spot) { (old self).is_open(spot) }
-    }
-  }
+  claim every method except [build] { reopens_nothing(old self, self) }
 
   claim every method except [warm, warm_stores] { is_unheated(old self, self) }
+
+pub spec fn reopens_nothing(before: Building, later: Building) -> Bool {
+  every spot: Spot {
+    if later.is_open(spot) { before.is_open(spot) }
+  }
+}
 
 // None of the ice or the snow has melted, warmed or cooled.
 pub spec fn is_unheated(before: Building, later: Building) -> Bool {

@@ -102,6 +102,8 @@ pub fn Hotel.check_in(edit self, party: Party, spot: Spot) {
 
 pub fn Hotel.check_out(edit self, spot: Spot) { _ = @stays.swap_remove(spot) }
 
+pub fn Hotel.check_out_everyone(edit self) { @stays.clear() }
+
 // Changes the building, and then inspects every room that's let. Returns the parties who had to
 // leave theirs, with the rooms that they left.
 pub fn Hotel.alter<E>(edit self, change: fn(edit Building) fails E) -> List<(Spot, Party)> {

@@ -1,5 +1,5 @@
 // Runs the hotel through a week, an hour at a time, from noon to noon.
-import ./building { Building }
+import ./building { Building, reopens_nothing }
 import ./guests { Party }
 import ./heat { Air }
 import ./hotel { Hotel }
@@ -37,44 +37,96 @@ pub data Log {
 // The week stops early if the last bedroom closes. The guests who are left check out at its end.
 pub fn run(edit inn: Hotel, first_day: Int, conditions: Weather, hours: Int = 7 * 24) -> Log {
   claim identical(result.before, old inn.building) and identical(result.after, inn.building)
+  claim inn.stays.is_empty()
 
-  // No room reopens, and those that are left open are safe.
-  claim every spot: Spot {
-    if inn.building.is_open(spot) { (old inn.building).is_open(spot) }
+  // No room reopens, and once an hour has passed, those that are left open are safe.
+  claim reopens_nothing(old inn.building, inn.building)
+  claim if hours > 0 and has_open_bedroom(old inn.building) { has_only_safe_rooms(inn.building) }
+
+  // Each party that was booked has a visit, and nobody else has.
+  claim is_register_of(old inn, result.visits)
+
+  // It ends the week in town, or in a room of its own that's still fit to let.
+  claim every _, visit in result.visits {
+    visit.was_sent_to_town or hotel.is_fit_to_let(inn.building, visit.room)
   }
 
-  claim if result.hours > 0 { has_only_safe_rooms(inn.building) }
+  claim every a, first in result.visits {
+    every b, second in result.visits {
+      a == b or first.was_sent_to_town or second.was_sent_to_town or first.room != second.room
+    }
+  }
 
   var log = Log {
     weather: conditions,
     before: inn.building,
     after: inn.building,
     last_day: first_day,
-  }
-
-  for room, stay in inn.stays {
-    log.visits[stay.party.number] = Visit { party: stay.party, room }
+    visits: arrivals(inn),
   }
 
   var air = Air()
   for clock in 12..12 + hours {
+    invariant is_register_of(old inn, log.visits)
+    invariant every number, visit in log.visits { is_settled(inn, number, visit) }
+    invariant reopens_nothing(old inn.building, inn.building)
+    invariant if clock == 12 { identical(inn, old inn) } else { has_only_safe_rooms(inn.building) }
+
     if not has_open_bedroom(inn.building) { break }
     log.hours += 1
     log.last_day = first_day + clock / 24
     outdoors = conditions.outdoors(log.last_day, clock % 24)
     air = heat.settle_air(inn.building, air, body_heat(inn, outdoors.hour), outdoors)
     log.note_hour(inn, air, outdoors.hour)
-    displaced = inn.alter((edit site) => {
-      heat.pass_hour(edit site, air, outdoors)
-      condemn_unsafe_rooms(edit site, edit log)
-    })
-
-    for (from, party) in displaced { rehouse(edit inn, party, from, edit log) }
+    melt_and_rehouse(edit inn, air, outdoors, edit log)
   }
 
-  for room in inn.stays.keys() { inn.check_out(room) }
+  inn.check_out_everyone()
   log.after = inn.building
   log
+}
+
+fn arrivals(inn: Hotel) -> Map<Int, Visit> {
+  claim is_register_of(inn, result)
+  claim every number, visit in result { is_settled(inn, number, visit) }
+
+  var visits = Map<Int, Visit>()
+  for room, stay in inn.stays {
+    invariant every spot, booked in inn.stays {
+      _rest.has(spot) or visits.get(booked.party.number)?.party == booked.party
+    }
+
+    invariant every number, visit in visits { inn.stays.get(visit.room)?.party.number == number }
+
+    visits[stay.party.number] = Visit { party: stay.party, room }
+  }
+
+  visits
+}
+
+// The visits are those of the parties that have rooms in this hotel.
+pub spec fn is_register_of(inn: Hotel, visits: Map<Int, Visit>) -> Bool {
+  (every _, stay in inn.stays { visits.get(stay.party.number)?.party == stay.party })
+    and every number, _ in visits {
+      any _, stay in inn.stays { stay.party.number == number }
+    }
+}
+
+// The visit says where the party is.
+spec fn is_settled(inn: Hotel, number: Int, visit: Visit) -> Bool {
+  visit.was_sent_to_town or inn.stays.get(visit.room)?.party.number == number
+}
+
+spec fn has_same_parties(before: Map<Int, Visit>, later: Map<Int, Visit>) -> Bool {
+  every number: Int { later.get(number)?.party == before.get(number)?.party }
+}
+
+spec fn has_same_places(before: Map<Int, Visit>, later: Map<Int, Visit>) -> Bool {
+  every number: Int {
+    later.get(number)?.party == before.get(number)?.party
+      and later.get(number)?.room == before.get(number)?.room
+      and later.get(number)?.was_sent_to_town == before.get(number)?.was_sent_to_town
+  }
 }
 
 pub spec fn has_only_safe_rooms(site: Building) -> Bool {
@@ -121,6 +173,8 @@ fn body_heat(inn: Hotel, hour: Int) -> Map<Spot, F64> {
 }
 
 fn Log.note_hour(edit self, inn: Hotel, air: Air, hour: Int) {
+  claim has_same_places(old @visits, @visits)
+
   if weather.is_night(hour) {
     for room, celsius in air { @night_air.get_or_insert(room, []).push(celsius) }
   }
@@ -132,6 +186,30 @@ fn Log.note_hour(edit self, inn: Hotel, air: Air, hour: Int) {
       visit.nights += 1
       @last_guest_night = @last_day - 1
     }
+  }
+}
+
+// Lets an hour's heat in, and then sees to the parties whose rooms it has made unfit.
+fn melt_and_rehouse(edit inn: Hotel, air: Air, outdoors: Outdoors, edit log: Log) {
+  proved require every number, visit in log.visits { is_settled(inn, number, visit) }
+
+  claim every number, visit in log.visits { is_settled(inn, number, visit) }
+  claim has_same_parties(old log.visits, log.visits)
+  claim reopens_nothing(old inn.building, inn.building) and has_only_safe_rooms(inn.building)
+
+  displaced = inn.alter((edit site) => {
+    heat.pass_hour(edit site, air, outdoors)
+    condemn_unsafe_rooms(edit site, edit log)
+  })
+
+  for at, (from, party) in displaced {
+    invariant has_same_parties(old log.visits, log.visits)
+    invariant every number, visit in log.visits {
+      is_settled(inn, number, visit)
+        or any i in at..displaced.size { displaced[i].1.number == number }
+    }
+
+    rehouse(edit inn, party, from, edit log)
   }
 }
 
@@ -163,6 +241,25 @@ fn condemn_unsafe_rooms(edit site: Building, edit log: Log) {
 }
 
 fn rehouse(edit inn: Hotel, party: Party, from: Spot, edit log: Log) {
+  claim identical(inn.building, old inn.building)
+  claim log.visits.get(party.number) is some(visit) and is_settled(inn, party.number, visit)
+
+  // They're only sent to town if no room is free.
+  claim if any spot: Spot { (old inn).is_free(spot) } {
+    log.visits.get(party.number)?.was_sent_to_town
+      == (old log).visits.get(party.number)?.was_sent_to_town
+  }
+
+  // Nobody else is disturbed.
+  claim every number: Int {
+    log.visits.get(number)?.party == (old log).visits.get(number)?.party
+      and (number == party.number or log.visits.get(number) == (old log).visits.get(number))
+  }
+
+  claim every spot, stay in old inn.stays {
+    stay.party.number == party.number or inn.stays.get(spot) == stay
+  }
+
   edit visit = log.visits.get(party.number) else panic("every guest has a visit")
   room = inn.sturdiest_free_room() else {
     visit.was_sent_to_town = true
