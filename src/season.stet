@@ -67,6 +67,15 @@ pub fn Season.preview(self) -> Log {
 pub fn Season.run_week(edit self) -> Report {
   require @phase == :running
 
+  // Each party that was booked checks out once, with a review and the bill for its visit.
+  claim week.is_register_of(old @hotel, result.log.visits)
+  claim is_permutation(result.checkouts.map(checkout => checkout.visit), result.log.visits.values())
+  claim every checkout in result.checkouts {
+    checkout.paid == amount_due(checkout.visit, old @hotel.building)
+  }
+
+  claim @kronor == old @kronor + result.checkouts.sum(checkout => checkout.paid) - result.upkeep
+
   conditions = weather.of_week(@seed, @week).1
   var empty = Hotel(@hotel.building)
   log = week.run(edit @hotel, @today, conditions)
@@ -92,17 +101,38 @@ pub fn Season.run_week(edit self) -> Report {
 }
 
 fn Season.checkouts(self, log: Log) -> List<Checkout> {
-  var rng = @guest_rng(), page = List<Text>()
-  log.visits.values().sorted_by(visit => visit.party.number).map(visit => {
+  claim is_permutation(result.map(checkout => checkout.visit), log.visits.values())
+  claim every checkout in result { checkout.paid == amount_due(checkout.visit, log.before) }
+
+  var rng = @guest_rng(), page = List<Text>(), checkouts = List<Checkout>()
+  visits = log.visits.values().sorted_by(visit => visit.party.number)
+  for at, visit in visits {
+    invariant checkouts.map(checkout => checkout.visit) == visits[..at]
+
     review = reviews.write(visit, log, page, edit rng)
     page.push(review.comment)
-    Checkout { visit, review, paid: bill(visit, log.before) }
-  })
+    checkouts.push(Checkout { visit, review, paid: bill(visit, log.before) })
+  }
+
+  checkouts
 }
 
 // A party pays for the kind of room that it ends up in, and nothing if it was sent to town.
+spec fn amount_due(visit: Visit, site: Building) -> Int {
+  offer = visit.party.offer
+  room = if site.rooms.get(visit.room)?.kind == :suite { offer + offer / 4 } else { offer }
+  drinks = 150 * visit.party.kind.people * visit.bar_nights
+  if visit.was_sent_to_town { 0 } else { room + drinks }
+}
+
 fn bill(visit: Visit, site: Building) -> Int {
+  claim result == amount_due(visit, site)
+
+  // Unless it's sent to town, a party pays at least what it offered.
   claim if visit.was_sent_to_town { result == 0 }
+  claim if not visit.was_sent_to_town and visit.party.offer >= 0 and visit.bar_nights >= 0 {
+    result >= visit.party.offer
+  }
 
   if visit.was_sent_to_town { return 0 }
   percent = if site.rooms.get(visit.room)?.kind == :suite { suite_percent } else { 100 }
