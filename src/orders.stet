@@ -1,5 +1,7 @@
 // What the player can have done, between one week and the next.
-import ./building { Building, Kind, Lamps, Refusal, Room, Thickness, Vent, is_unheated }
+import ./building {
+  Building, Kind, Lamps, Refusal, Room, Thickness, Vent, is_unheated, reopens_nothing,
+}
 import ./guests { Party }
 import ./plot { Side, Spot }
 import ./safety
@@ -30,6 +32,7 @@ pub spec fn takes_no_time(before: Season, later: Season) -> Bool {
 pub fn carry_out(edit game: Season, order: Order) -> Text {
   claim if fails { identical(game, old game) }
   claim takes_no_time(old game, game)
+  claim game.phase == :building or reopens_nothing(old game.hotel.building, game.hotel.building)
 
   var changed = copy game
   reply = apply(edit changed, order)
@@ -41,6 +44,7 @@ fn refuse(reason: Str) -> never { fail Refusal { reason } }
 
 fn apply(edit game: Season, order: Order) -> Text {
   claim takes_no_time(old game, game)
+  claim game.phase == :building or reopens_nothing(old game.hotel.building, game.hotel.building)
 
   may_build = game.phase == :building
   match order {
@@ -83,12 +87,16 @@ fn do_work(edit game: Season, work: fn(edit Building) -> Text fails Refusal) -> 
 
 fn build(edit site: Building, kind: Kind, spots: [Spot], may_build: Bool) -> Text {
   claim is_unheated(old site, site)
+  claim may_build or reopens_nothing(old site, site)
 
   if not may_build and (kind != :hall or spots.any(spot => not site.rooms.has(spot))) {
     refuse("The builders have gone home. All that you can do now is turn a room into a hall.")
   }
 
   for spot in spots {
+    invariant may_build
+      or (reopens_nothing(old site, site) and every one in spots { site.rooms.has(one) })
+
     if not site.rooms.has(spot) { site.build(spot, kind) }
     site.refit(spot, (edit room) => {
       room.kind = kind
@@ -113,6 +121,7 @@ const sample_plan: List<(Kind, Text)> = [
 
 fn build_sample(edit site: Building, may_build: Bool) -> Text {
   claim is_unheated(old site, site)
+  claim may_build or reopens_nothing(old site, site)
 
   if not may_build or not site.rooms.is_empty() {
     refuse("The sample needs an empty plot, in midwinter.")
@@ -128,6 +137,8 @@ fn build_sample(edit site: Building, may_build: Bool) -> Text {
 }
 
 fn cut_door(edit site: Building, spot: Spot, wanted: Side?) -> Text {
+  claim is_unheated(old site, site) and reopens_nothing(old site, site)
+
   side = Side.all.first_where(
     one => (wanted is none or wanted == one) and safety.is_clear(site, spot, one)
   )
@@ -150,7 +161,7 @@ fn open_rooms(site: Building, spots: [Spot]) -> List<Spot> {
 
 // Returns the names of the rooms that it changed.
 fn refit_all(edit site: Building, spots: [Spot], change: fn(edit Room)) -> Text {
-  claim is_unheated(old site, site)
+  claim is_unheated(old site, site) and reopens_nothing(old site, site)
 
   rooms = open_rooms(site, spots)
   for spot in rooms { site.refit(spot, change) }
@@ -158,6 +169,8 @@ fn refit_all(edit site: Building, spots: [Spot], change: fn(edit Room)) -> Text 
 }
 
 fn pack_snow(edit site: Building, spots: [Spot], cm: Thickness) -> Text {
+  claim is_unheated(old site, site) and reopens_nothing(old site, site)
+
   before = site.snow.store.kilograms
   if before == 0 { refuse("There's no snow left in the heap.") }
   site.pack_snow(open_rooms(site, spots), cm)
@@ -167,6 +180,8 @@ fn pack_snow(edit site: Building, spots: [Spot], cm: Thickness) -> Text {
 }
 
 fn patch(edit site: Building, spots: [Spot], cm: Thickness) -> Text {
+  claim is_unheated(old site, site) and reopens_nothing(old site, site)
+
   before = site.ice.store.kilograms
   if before == 0 { refuse("The store is empty. Quarry a room to fill it.") }
   site.patch(open_rooms(site, spots), cm)
@@ -176,7 +191,7 @@ fn patch(edit site: Building, spots: [Spot], cm: Thickness) -> Text {
 }
 
 fn quarry(edit site: Building, spots: [Spot]) -> Text {
-  claim is_unheated(old site, site)
+  claim is_unheated(old site, site) and reopens_nothing(old site, site)
 
   rooms = spots.filter(spot => site.rooms.has(spot))
   if rooms.is_empty() { refuse("There's nothing to quarry there.") }

@@ -67,6 +67,11 @@ pub fn Season.preview(self) -> Log {
 pub fn Season.run_week(edit self) -> Report {
   require @phase == :running
 
+  claim building.reopens_nothing(old @hotel.building, @hotel.building)
+
+  // The season goes on for just as long as a bedroom is open.
+  claim @phase == if week.has_open_bedroom(@hotel.building) { :running } else { :over }
+
   // Each party that was booked checks out once, with a review and the bill for its visit.
   claim week.is_register_of(old @hotel, result.log.visits)
   claim is_permutation(result.checkouts.map(checkout => checkout.visit), result.log.visits.values())

@@ -1,5 +1,5 @@
 // The conversation with the player: a line comes in, and a reply goes out.
-import ./building { Refusal }
+import ./building { Building, Refusal, reopens_nothing }
 import ./commands { Command }
 import ./orders { Order }
 import ./reports
@@ -11,6 +11,21 @@ import ./week
 pub type Session { game: Season, earlier: List<Season> = [], has_quit: Bool = false }
   // `undo` can't turn back time, take back a week's melting or change the score.
   claim every past in @earlier { orders.takes_no_time(past, @game) }
+
+  // Once the hotel has opened, a room that was closed when the week began is closed now, and at
+  // every point that `undo` can go back to.
+  claim @game.phase == :building or every past in @earlier + [@game] {
+    reopens_nothing(@as_the_week_began(), past.hotel.building)
+  }
+
+  // So it's closed when the next week begins too, and the builders never come back.
+  claim every method {
+    (old @game).phase == :building
+      or (@game.phase != :building
+        and reopens_nothing((old self).as_the_week_began(), @as_the_week_began()))
+  }
+
+spec fn Session.as_the_week_began(self) -> Building { (@earlier.first() else @game).hotel.building }
 
 pub fn Session.new(seed: Int) -> Session { Session { game: Season(seed) } }
 

@@ -136,6 +136,8 @@ pub spec fn has_only_safe_rooms(site: Building) -> Bool {
 }
 
 pub fn has_open_bedroom(site: Building) -> Bool {
+  claim result == any _, room in site.rooms { room.is_open and room.kind is :bedroom | :suite }
+
   site.rooms.any((_, room) => room.is_open and room.kind.has_beds)
 }
 
