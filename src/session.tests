@@ -1,5 +1,8 @@
-import ./building { Building, Kind, Thickness, Vent }
+import random
+import ./building { Building, Kind, Lamps, Thickness, Vent }
+import ./plain_week { Guest, Outcome }
 import ./plot { Side, Spot, Wing }
+import ./weather
 
 fn after(lines: [Str], seed: Int = 7) -> Session {
   var session = Session(seed)
@@ -94,9 +97,11 @@ type Move =
   | patch(Wing, Thickness)
   | snow(Wing, Thickness)
   | vent(Wing, Vent)
+  | lamps(Wing, Lamps)
   | close(Spot)
   | quarry(Spot)
   | book(EnquiryNumber, Spot)
+  | book_anywhere(EnquiryNumber)
   | book_all
   | cancel(EnquiryNumber)
   | undo
@@ -109,9 +114,11 @@ fn Move.line(self) -> Text {
     :patch(wing, cm) => "patch {wing.name} {cm}"
     :snow(wing, cm) => "snow {wing.name} {cm}"
     :vent(wing, vent) => "vent {wing.name} {vent.name}"
+    :lamps(wing, lamps) => "lamps {wing.name} {lamps.name}"
     :close(spot) => "close {spot}"
     :quarry(spot) => "quarry {spot}"
     :book(number, spot) => "book {number} {spot}"
+    :book_anywhere(number) => "book {number}"
     :book_all => "book all"
     :cancel(number) => "cancel {number}"
     :undo => "undo"
@@ -131,7 +138,49 @@ fn check_week(before: Building, later: Building) {
   expect later.snow.built.all((slab, _) => outer.has(slab))
 }
 
-test "whatever the player does, open rooms are safe, and the season ends" (
+// Each party has one line in the guest book, and the news tells of every move and every bus.
+fn check_news(news: Str, week: Outcome) {
+  lines = news.lines()
+  expect lines.count(line => line.starts_with("★")) == week.guests.size
+  for guest in week.guests {
+    name = guest.party.name
+    reviews = lines.filter(line => line.contains(" {name}, {guest.room}: "))
+    expect reviews.size == 1
+    expect if guest.is_in_town { reviews[0].starts_with("★☆☆☆☆") }
+    expect news.count(": {name} has to move from") == guest.moves
+    expect news.contains(": {name} has to leave {guest.room},") == guest.is_in_town
+  }
+}
+
+// Types `next`, and checks the building, the guests and the money. Returns the week's guests.
+fn play_week(edit session: Session) -> List<Guest> {
+  before = copy session.game
+  news = session.respond("next") else panic("next has a reply")
+  later = session.game
+  expect later.week < 26
+  check_week(before.hotel.building, later.hotel.building)
+
+  // Any heat in the wrong room, such as a bar with no way out, would leave different ice.
+  week = plain_week.run(before.hotel, before.today, weather.of_week(before.seed, before.week).1)
+  expect later.hotel.building == week.site and later.hotel.stays.is_empty()
+  check_news(news, week)
+
+  takings = week.guests.sum(guest => week.bill(guest))
+  upkeep = if later.today > before.today {
+    2_000 * before.hotel.building.open_spots().size
+  } else {
+    0
+  }
+
+  expect later.kronor == before.kronor + takings - upkeep
+  expect week.guests.is_empty()
+    or news.contains("Takings {takings.with_commas()} kr, upkeep {upkeep.with_commas()} kr.")
+  expect later.guest_nights
+    == before.guest_nights + week.guests.sum(guest => guest.nights * guest.party.kind.people)
+  week.guests
+}
+
+test "whatever the player does, rooms and guests are safe, bills are right, and the season ends" (
   seed: Int,
   layout: List<Move>,
   weeks: List<List<Move>>,
@@ -151,11 +200,48 @@ test "whatever the player does, open rooms are safe, and the season ends" (
       for move in moves { _ = session.respond(move.line()) }
     }
 
-    before = copy session.game.hotel.building
-    _ = session.respond("next")
-    check_week(before, session.game.hotel.building)
-    expect session.game.week < 26
+    _ = play_week(edit session)
   }
+}
+
+// Generated moves seldom lead to trouble, so this courts it: it keeps rooms free to move to, and
+// patches the bedrooms while the halls that lead to the bars and the door melt.
+test "the same holds when guests are moved, are sent to town and lose their bar" {
+  var guests = List<Guest>(), stranded_bar_weeks = 0
+  for seed in 0..16 {
+    var rng = random.new(seed)
+    var session = after(
+      [
+        "build hall b3-d3 c2 d4",
+        "build bar a3 e4",
+        "build suite b2 c4",
+        "build bed d2 e3 b4",
+        "door c2",
+        "next",
+      ],
+      seed,
+    )
+    while not session.is_over() {
+      for _ in 0..3 { _ = session.respond("book {rng.between(1, 4)}") }
+      _ = session.respond("patch a3 e4 c2 c3 40")
+      for room in ["b2", "c4", "d2", "e3"] {
+        if rng.chance(0.5) { _ = session.respond("patch {room} 35") }
+      }
+
+      site = session.game.hotel.building
+      has_stranded_bar = site.rooms.any(
+        (spot, room) => room.kind == :bar and room.is_open and safety.way_out(site, spot) is none
+      )
+      visitors = play_week(edit session)
+      if has_stranded_bar and not visitors.is_empty() { stranded_bar_weeks += 1 }
+      guests.append(visitors)
+    }
+  }
+
+  expect stranded_bar_weeks > 0
+  expect guests.any(guest => guest.moves > 0 and not guest.is_in_town)
+  expect guests.any(guest => guest.moves > 0 and guest.is_in_town)
+  expect guests.any(guest => not guest.is_in_town and 0 < guest.bar_nights < 7)
 }
 
 test "even an empty two-room hotel, patched with the whole harvest, is gone by July" {
