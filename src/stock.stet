@@ -55,6 +55,16 @@ pub fn Stock.warm(edit self, slab: Slab, kilojoules: Int) {
   claim @water - old @water == (old self).piece(slab).kilograms - @piece(slab).kilograms
   claim @water == old @water or melts((old self).piece(slab), kilojoules, @water - old @water)
 
+  // The slab takes up exactly this heat, unless it melts away, and nothing else takes any.
+  claim if @piece(slab).kilograms > 0 {
+    @piece(slab).heat + 334 * (@water - old @water) == (old self).piece(slab).heat + kilojoules
+  }
+
+  claim @store == old @store
+  claim every other: Slab {
+    other == slab or @built.get(other) == (old @built).get(other)
+  }
+
   var piece = @built.get(slab) else return
   @water += piece.warm(kilojoules)
   @built[slab] = piece
@@ -62,6 +72,13 @@ pub fn Stock.warm(edit self, slab: Slab, kilojoules: Int) {
 
 pub fn Stock.warm_store(edit self, kilojoules: Int) {
   claim @water == old @water or melts(old @store, kilojoules, @water - old @water)
+
+  // The store takes up exactly this heat, unless it melts away, and nothing else takes any.
+  claim if @store.kilograms > 0 {
+    @store.heat + 334 * (@water - old @water) == old @store.heat + kilojoules
+  }
+
+  claim identical(@built, old @built)
 
   @water += @store.warm(kilojoules)
 }
