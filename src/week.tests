@@ -1,3 +1,4 @@
+import ./building { Vent }
 import ./fixtures { at, drawn, melt_to }
 
 const frost = Weather { celsius: -12, sky: :overcast }
@@ -60,4 +61,25 @@ test "the rooms' drips add up to what the walls lost, give or take a liter on ea
   lost = log.before.ice.built_kilograms() - log.after.ice.built_kilograms()
   expect lost > 1_000
     and lost - 4 <= log.before.rooms.keys().sum(room => log.drip_liters(room)) <= lost
+}
+
+test "a dim, empty room with the whole harvest is gone by August, in the coldest, dullest weather" {
+  vent = each(Vent.all)
+  var inn = Hotel(drawn(["b"])), week = 0
+  while has_open_bedroom(inn.building) {
+    expect week < 26
+    _ = inn.alter((edit site) => {
+      site.patch([at("a1")], 70)
+      site.pack_snow([at("a1")], 70)
+      site.refit(at("a1"), (edit room) => {
+        room.lamps = :dim
+        room.vent = vent
+      })
+    })
+
+    coldest = List.filled_by(500, seed => weather.of_week(seed, week).1.celsius).min()
+      else panic("there are seeds")
+    _ = run(edit inn, 7 * week, Weather { celsius: coldest, sky: :overcast })
+    week += 1
+  }
 }
