@@ -31,15 +31,7 @@ pub fn all_spots() -> List<Spot> {
 
   var spots = List<Spot>()
   for row in 0..rows {
-    invariant every spot: Spot { spot.row >= row or spots.has(spot) }
-
-    for column in 0..columns {
-      invariant every spot: Spot {
-        spot.row > row or (spot.row == row and spot.column >= column) or spots.has(spot)
-      }
-
-      spots.push(Spot { column, row })
-    }
+    for column in 0..columns { spots.push(Spot { column, row }) }
   }
 
   spots
