@@ -70,8 +70,11 @@ fn Session.obey(edit self, command: Command) -> Text {
   claim if fails { identical(self, old self) }
   claim if command is :forecast | :plan | :help { identical(self, old self) }
 
-  // Only `next` lets time pass.
+  // Only `next` lets time pass, and not when it just opens the hotel.
   claim command is :next or orders.takes_no_time(old @game, @game)
+  claim if command is :next and (old @game).phase == :building {
+    identical(@game.hotel, old @game.hotel)
+  }
 
   // `undo` goes back to just before the latest order that it hasn't taken back yet.
   claim if succeeds and command is :order(_) { identical(@earlier, old @earlier + [old @game]) }
