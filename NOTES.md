@@ -3,17 +3,19 @@
 ## Open questions about the spec
 - **What is "unsafe"?** Here it's a wall or a roof under 20 cm. Cold, drips and stale air only cost stars.
 - **What if a room turns unsafe with guests in it?** They leave that hour, for another safe bedroom or for town.
+- **Which bars may guests use?** Here it's any bar that's safe and has a safe way out, even if they have to go outdoors to reach it.
 - **Is snow part of the ice?** Here it has an account of its own, under the same rules. A roof counts as wall.
 - **What is a wing?** Here it's a fixed part of the plot: north, south, east, west or middle.
 - **Which is "the last room"?** Here it's the last bedroom or suite. Halls and bars don't keep the season going.
 
 ## Rules that must always hold
 1. Ice melts only after it has warmed to its melting point.
-2. Every kilogram of my harvest is in a wall, in the store or has turned to water.
+2. Every kilogram of my harvest is in a wall, in the store or has turned to water. No command makes water, except by letting a week go by.
 3. No guest is ever in a room that's unsafe, or that has no safe way out.
 4. No room is let to two parties at once, and no party has two rooms.
-5. A command that's refused changes nothing.
+5. A command that's refused changes nothing, not even what `undo` can take back.
 6. A room that's closed when a week ends stays closed, and every season comes to an end.
+7. Every booked party ends its week in a safe room or in town, with one review and one bill.
 
 ## Other rules
 - Each wall, roof, snowbank and store has one temperature. Water runs off, and never freezes again.
@@ -22,6 +24,9 @@
 - Building on an open room changes its kind, for no ice. A hall that becomes a bedroom loses its door.
 - An order that makes a booked room unusable puts its party back on the list.
 - `book all` takes the best offers. Unless you name the room, suites are kept for honeymoons and critics while other rooms are free, and the sturdiest room goes first.
+- Guests are out from 10 to 16 o'clock, and spread over the usable bars from 16 to 20. They pay for a night at the bar if one is usable at 18.
+- A party that has to leave its room gets the sturdiest free one.
+- There's no upkeep for a week in which the last bedroom closes before the first midnight.
 - A party that's sent to town pays nothing, however long it stayed. One that's moved pays for its last room.
 - A critic's review counts as four.
 - The weather depends on the seed alone. A week is within 2°C of its forecast, and its sky may differ.

@@ -35,22 +35,50 @@ every command. After `next` come the guest book, the drip report and the new flo
 
 ## What's proved
 
+The ice:
 - Ice only melts once it has taken up the heat that brings it to 0°C, and then 334 kJ more for each
-  kilogram. Nothing but heat makes water.
-- Wall, store and water always add up to the harvest, for ice and for snow.
+  kilogram. Nothing but heat makes water. How much heat reaches each piece is only tested.
+- Wall, store and water always add up to the harvest, for ice and for snow. That all of the wall
+  belongs to some room is only tested.
+- Only letting a week go by makes water. No other command, not even `undo`, changes the water or
+  the total heat in the ice or the snow.
+- Two rooms share a wall just when they're side by side, and never share a roof.
+
+The guests:
 - Every party's room is a safe bedroom or suite with a safe way out, after every order and every
-  hour of melting. A bar only counts as usable if it's safe and has a safe way out too.
+  hour of melting.
+- A way out is found whenever there is one, so any such room can be let if it's free.
 - No party has two rooms, and a booking never takes another party's room.
-- An order that's refused leaves the game as it was.
-- No work on the building reopens a closed room. (`undo` can take back this week's `close`, and in
-  midwinter you can quarry a room and build a new one.)
+- After each hour, every room that's still open is safe. The inspection condemns no safe room.
+- Every booked party ends its week in town, or in a safe room of its own with a safe way out. That
+  it's only moved or sent to town when it has to be is only tested.
+- Body heat is only counted in rooms that are let, and in safe bars with a safe way out. Where it
+  goes from there is only tested.
+- Every booked party checks out once, with one review and one bill, and the purse gets the bills
+  less the upkeep. A bill is the offer, a quarter more for a suite, and 150 kr a guest for each
+  night at the bar, or nothing for a party that's sent to town. Counting those nights, and the
+  upkeep, is only tested.
+
+The commands:
+- A line that's refused changes nothing, not even what `undo` can take back. Nor do `forecast`,
+  `plan` and `help`. Which lines are refused is only tested.
+- `undo` restores the game as it was before the latest order, and can't turn back the date or the
+  score.
+- A room that's closed when a week ends stays closed, whatever you type. (`undo` can take back this
+  week's `close`, and in midwinter you can quarry a room and build a new one.)
+- A week ends the season just when it leaves no bedroom or suite open.
 
 ## What's only tested
 
-- The weather, which walls belong to which room, and how much heat reaches each piece of ice.
-- That a way out is found whenever there is one, that unsafe rooms are condemned, that their guests
-  are moved or sent to town, and that guests keep to the usable bars.
+- Whole seasons of random orders. Each week is compared with a plain model of the guests: their
+  rooms, nights and bills, the ice that their heat leaves, and their lines in the news and the guest
+  book. The model uses the game's own flow of heat and search for a way out.
+- That the proofs' idea of a way out is the right one, and that the shortest is found. Both are
+  compared with a flood from the doors, in every 3 by 2 hotel of bedrooms, halls and south doors,
+  and in 1,000 larger ones with bars, closed rooms, thin walls and doors on every side.
+- The weather, and the flow of heat.
 - That every season ends, and that care makes it longer.
-- Reading commands, `undo`, prices, reviews and all that's printed.
+- Reading commands, what each order does, offers, what reviews say, and all that's printed.
 
-Indexes and arithmetic are checked at run time, where they aren't proved.
+Indexes and arithmetic are checked at run time, where they aren't proved. The proofs say nothing of
+a run that such a check stops.
