@@ -254,3 +254,9 @@ test "even an empty two-room hotel, patched with the whole harvest, is gone by J
     expect session.game.today < 150
   }
 }
+
+test "a door that has been walled in makes no difference to the week" {
+  rest = ["build hall d2-d3", "build bed c3 e3", "door d2", "vent all shut", "next", "next"]
+  walled_in = after(["build hall d3", "door d3 north"] + rest).game.hotel.building
+  expect walled_in.ice == after(rest).game.hotel.building.ice
+}
