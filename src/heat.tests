@@ -1,5 +1,7 @@
 import ./building { Lamps, Vent }
 import ./fixtures { at, drawn, melt_to }
+import ./floor_plan
+import ./hotel { Hotel }
 import ./weather { Sky, Weather }
 
 const dark_day = -42  // The winter solstice.
@@ -96,4 +98,31 @@ test "the store melts too, once it has warmed" {
   expect site.ice.water == 0 and site.ice.store.celsius() > -12.0
   _ = run_week(edit site, april_day, Weather { celsius: 8, sky: :overcast })
   expect site.ice.water > 0
+}
+
+// The harvest is enough for a hall and twelve rooms that share no wall.
+type OtherRooms = List<Spot> where it.size <= 12
+
+test "a door lets in the frost if the floor plan shows it, and otherwise does nothing" (
+  hall: Spot,
+  others: OtherRooms,
+) {
+  side = each(Side.all)
+  is_open = each(true, false)
+  versions = [some(side), none].map(door => {
+    var site = Building()
+    for spot in Set.of(others + [hall]) { site.build(spot, :hall) }
+    site.refit(hall, (edit room) => room = Room { ..room, door, is_open })
+    site
+  })
+
+  plan = floor_plan.draw(Hotel(versions[0]), true)
+  air = versions.map(site => settle_air(site, Air(), Map(), bitter.outdoors(dark_day, 2)))
+  if ["↑", "→", "←", "↓"].any(arrow => plan.contains(arrow)) {
+    expect air[0].get(hall) is some(with_door)
+      and air[1].get(hall) is some(without)
+      and with_door < without
+  } else {
+    expect air[0] == air[1]
+  }
 }
