@@ -21,6 +21,7 @@
 - Each wall, roof, snowbank and store has one temperature. Water runs off, and never freezes again.
 - A short store goes to the thinnest walls and roofs first.
 - A closed room shades its neighbors and blocks doors until it's quarried, however little is left of it.
+- A door lets in outdoor air, unless it's blocked or its room has closed. Then it isn't on the plan either. A blocked door comes back when what's in its way is quarried.
 - Building on an open room changes its kind, for no ice. A hall that becomes a bedroom loses its door.
 - An order that makes a booked room unusable puts its party back on the list.
 - `book all` takes the best offers. Unless you name the room, suites are kept for honeymoons and critics while other rooms are free, and the sturdiest room goes first.

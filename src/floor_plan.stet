@@ -66,7 +66,7 @@ pub fn draw(inn: Hotel, shows_whole_plot: Bool) -> Text {
     (x, y) = corner(spot)
     canvas.write(0, y + 2, "{spot.row + 1}")
     if site.rooms.get(spot) is some(room) {
-      draw_walls(edit canvas, site, spot, room)
+      draw_walls(edit canvas, site, spot)
       for i, label in labels(inn, spot, room) { canvas.write(x + 2, y + 1 + i, label) }
     } else {
       canvas.write(x + 5, y + 2, "·")
@@ -91,11 +91,11 @@ pub fn draw(inn: Hotel, shows_whole_plot: Bool) -> Text {
   lines.join("\n")
 }
 
-fn draw_walls(edit canvas: Canvas, site: Building, spot: Spot, room: Room) {
+fn draw_walls(edit canvas: Canvas, site: Building, spot: Spot) {
   for side in Side.all {
     wall = spot.wall(side)
     mark = shade(site.ice_cm(wall))
-    has_door = room.is_open and room.door == side and safety.is_clear(site, spot, side)
+    has_door = safety.usable_door(site, spot) == side
     arrow = match side {
       :north => "↑"
       :east => "→"

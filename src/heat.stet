@@ -3,6 +3,7 @@
 import ./building { Building, Material, Room }
 import ./ice { Ice }
 import ./plot { Side, Slab, Spot }
+import ./safety
 import ./weather { Outdoors }
 
 const slab_area = 11.0
@@ -68,14 +69,19 @@ fn draft_conductance(cm: Int) -> F64 {
 
 fn sunlight_passed(cm: Int) -> F64 { 0.2 * (F64(cm) / -30.0).exp() }
 
-fn fresh_air_conductance(room: Room, hour: Int) -> F64 {
+fn vent_conductance(room: Room, hour: Int) -> F64 {
   is_venting = match room.vent {
     :shut => false
     :night => weather.is_night(hour)
     :open => true
   }
 
-  (if is_venting { 150.0 } else { 8.0 }) + (if room.door is none { 0.0 } else { 60.0 })
+  if is_venting { 150.0 } else { 8.0 }
+}
+
+// A door that nobody can use stays shut.
+fn door_conductance(site: Building, spot: Spot) -> F64 {
+  if safety.usable_door(site, spot) is none { 0.0 } else { 60.0 }
 }
 
 fn lamp_watts(room: Room) -> F64 {
@@ -118,7 +124,8 @@ pub fn settle_air(site: Building, before: Air, bodies: Map<Spot, F64>, outdoors:
   var air = Air()
   for spot, room in site.rooms {
     var around = Surroundings { watts: lamp_watts(room) + (bodies.get(spot) else 0.0) }
-    around.touch(fresh_air_conductance(room, outdoors.hour), outdoors.celsius)
+    fresh_air = vent_conductance(room, outdoors.hour) + door_conductance(site, spot)
+    around.touch(fresh_air, outdoors.celsius)
     for (slab, beyond) in faces(site, spot, outdoors) {
       ice = site.ice.piece(slab)
       cm = site.ice_cm(slab)

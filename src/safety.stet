@@ -70,6 +70,12 @@ pub fn is_clear(building: Building, spot: Spot, side: Side) -> Bool {
   })
 }
 
+// Returns the side of a room's door, unless the door is blocked or the room has closed.
+pub fn usable_door(building: Building, spot: Spot) -> Side? {
+  side = try building.rooms.get(spot)?.door
+  if building.is_open(spot) and is_clear(building, spot, side) { side } else { none }
+}
+
 // Returns a shortest way out, beginning with the room itself. An unsafe room has none.
 pub fn way_out(building: Building, start: Spot) -> List<Spot>? {
   claim if result is some(route) { is_way_out(building, start, route) }
