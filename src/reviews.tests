@@ -65,6 +65,20 @@ test "a stag party is heard through a thin wall, but not a thick one" {
   expect verdict(site, [:couple, :stag], mild).0.has(:heard_stags)
 }
 
+test "a stag party that's bused away before nightfall isn't heard" {
+  var site = drawn(["bb", "hS"])
+  melt_to(edit site, at("a1").wall(:east), 3_500)
+  melt_to(edit site, at("b1").roof(), 2_000)
+  expect not verdict(site, [:couple, :stag], thaw, 70).0.has(:heard_stags)
+}
+
+test "a stag party that sings for nights is heard, though it's then moved away" {
+  var site = drawn(["bb b", "hShh"])
+  melt_to(edit site, at("a1").wall(:east), 3_500)
+  melt_to(edit site, at("b1").roof(), 2_600)
+  expect verdict(site, [:couple, :stag], thaw, 70).0.has(:heard_stags)
+}
+
 test "nothing makes up for being sent to town" {
   var site = set_up("srN")
   melt_to(edit site, at("a1").roof(), 2_050)
