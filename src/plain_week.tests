@@ -15,6 +15,7 @@ pub data Guest {
   bar_nights: Int = 0,
   moves: Int = 0,
   is_in_town: Bool = false,
+  heard_stags: Bool = false,
 }
 
 // `guests` is in the order in which they got their rooms, or left.
@@ -34,6 +35,7 @@ pub fn run(inn: Hotel, first_day: Int, conditions: Weather) -> Outcome {
 
     outdoors = conditions.outdoors(first_day + clock / 24, clock % 24)
     bodies = week.spend_hour(clock % 24)
+    if not 8 <= clock % 24 < 20 { week.sing() }
     air = heat.settle_air(week.site, air, bodies, outdoors)
     heat.pass_hour(edit week.site, air, outdoors)
     week.inspect()
@@ -61,6 +63,17 @@ fn Outcome.spend_hour(edit self, hour: Int) -> Map<Spot, F64> {
   }
 
   watts
+}
+
+// Whoever is behind one of a stag party's walls hears them, if it's under 40 cm.
+fn Outcome.sing(edit self) {
+  for stags in @guests.filter(guest => guest.party.kind == :stag and not guest.is_in_town) {
+    thin = stags.room.slabs().filter(slab => @site.ice_cm(slab) < 40)
+    for edit guest in @guests {
+      if guest.is_in_town or guest.party == stags.party { continue }
+      if guest.room.slabs().any(slab => thin.has(slab)) { guest.heard_stags = true }
+    }
+  }
 }
 
 fn Outcome.inspect(edit self) {

@@ -2,6 +2,8 @@ import ./building { Building, Lamps, Vent }
 import ./fixtures { at, drawn, melt_to }
 import ./guests { Kind, Party }
 import ./hotel { Hotel }
+import ./plain_week
+import ./plot { Spot }
 import ./weather { Weather }
 
 const mild = Weather { celsius: -5, sky: :overcast }
@@ -77,6 +79,36 @@ test "a stag party that sings for nights is heard, though it's then moved away" 
   melt_to(edit site, at("a1").wall(:east), 3_500)
   melt_to(edit site, at("b1").roof(), 2_600)
   expect verdict(site, [:couple, :stag], thaw, 70).0.has(:heard_stags)
+}
+
+type Lodger = couple | stags | nobody
+type DaysLeft = Int where 0 <= it <= 9
+
+// A bedroom in a row of them, with a roof that lasts about this long in a thaw.
+data Lodging { lodger: Lodger, days_left: DaysLeft, has_thin_east_wall: Bool }
+
+test "stags are heard by just those who spend some of a night behind a thin wall from them" (
+  row: [Lodging; 4],
+) {
+  var site = drawn(["bbbb", "hhhE"]), parties = List<(Spot, Party)>()
+  for number, lodging in row {
+    room = at("{plot.column_name(number)}1")
+    melt_to(edit site, room.roof(), 2_000 + 200 * lodging.days_left)
+    if lodging.has_thin_east_wall { melt_to(edit site, room.wall(:east), 3_900) }
+    if lodging.lodger == :nobody { continue }
+    kind: Kind = if lodging.lodger == :stags { :stag } else { :couple }
+    parties.push((room, Party { number, name: "Berg", kind, offer: 1 }))
+  }
+
+  var inn = Hotel(site)
+  for (room, party) in parties { inn.check_in(party, room) }
+  model = plain_week.run(inn, 70, thaw)
+  log = week.run(edit inn, 70, thaw)
+  for guest in model.guests {
+    visit = log.visits.get(guest.party.number) else panic("they checked in")
+    expect impressions(visit, log).has(:heard_stags)
+      == (guest.heard_stags and guest.party.kind != :stag)
+  }
 }
 
 test "nothing makes up for being sent to town" {
