@@ -29,6 +29,7 @@
 - A party that has to leave its room gets the sturdiest free one.
 - There's no upkeep for a week in which the last bedroom closes before the first midnight.
 - A party that's sent to town pays nothing, however long it stayed. One that's moved pays for its last room.
+- A stag party is heard by whoever is next door in any hour from 20 to 8 o'clock, through a wall under 40 cm.
 - A critic's review counts as four.
 - The weather depends on the seed alone. A week is within 2°C of its forecast, and its sky may differ.
 - The end of input ends the game, as `quit` does. Nothing is saved.

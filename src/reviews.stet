@@ -1,7 +1,6 @@
 // What guests make of their stay.
 import random { Rng }
 import ./building { Room }
-import ./plot { Side }
 import ./week { Log, Visit }
 
 pub type Stars = Int where 1 <= it <= 5
@@ -150,7 +149,7 @@ fn is_felt(impression: Impression, visit: Visit, room: Room, log: Log) -> Bool {
     :dripped_on => kind != :glaciologist and drip_liters <= liters < soak_liters
     :froze => kind != :family and is_cold
     :stuffy => room.vent == :shut and kind.people >= 3
-    :heard_stags => kind != :stag and hears_stags(visit, log)
+    :heard_stags => kind != :stag and visit.heard_stags
     :no_suite => kind.expects_suite() and room.kind != :suite
     :no_bar => kind == :stag and visit.bar_nights == 0
     :glare => kind == :stargazer and room.lamps == :bright
@@ -164,14 +163,6 @@ fn is_felt(impression: Impression, visit: Visit, room: Room, log: Log) -> Bool {
     })
     :slept_well => not is_cold and liters < drip_liters
   }
-}
-
-fn hears_stags(visit: Visit, log: Log) -> Bool {
-  Side.all.any(side => {
-    log.after.ice_cm(visit.room.wall(side)) < 40 and log.visits.any((_, other) => {
-      other.party.kind == :stag and other.room == visit.room.beside(side)
-    })
-  })
 }
 
 // `page` has this week's comments so far. A guest only repeats one if there's nothing else to say.

@@ -3,7 +3,7 @@ import ./building { Building, reopens_nothing }
 import ./guests { Party }
 import ./heat { Air }
 import ./hotel { Hotel }
-import ./plot { Slab, Spot }
+import ./plot { Side, Slab, Spot }
 import ./safety
 import ./weather { Outdoors, Weather }
 
@@ -18,6 +18,7 @@ pub data Visit {
   room: Spot,
   nights: Int = 0,
   bar_nights: Int = 0,
+  heard_stags: Bool = false,
   was_moved: Bool = false,
   was_sent_to_town: Bool = false,
 }
@@ -181,14 +182,25 @@ fn Log.note_hour(edit self, inn: Hotel, air: Air, hour: Int) {
     for room, celsius in air { @night_air.get_or_insert(room, []).push(celsius) }
   }
 
-  for _, stay in inn.stays {
+  for room, stay in inn.stays {
     edit visit = @visits.get(stay.party.number) else panic("every guest has a visit")
+    if weather.is_night(hour) and is_in_earshot_of_stags(inn, room) { visit.heard_stags = true }
     if hour == 18 and not usable_bars(inn.building).is_empty() { visit.bar_nights += 1 }
     if hour == 8 {
       visit.nights += 1
       @last_guest_night = @last_day - 1
     }
   }
+}
+
+const soundproof_cm = 40
+
+fn is_in_earshot_of_stags(inn: Hotel, room: Spot) -> Bool {
+  Side.all.any(side => {
+    room.beside(side) is some(next_door)
+      and inn.stays.get(next_door)?.party.kind == :stag
+      and inn.building.ice_cm(room.wall(side)) < soundproof_cm
+  })
 }
 
 // Lets an hour's heat in, and then sees to the parties whose rooms it has made unfit.
