@@ -24,6 +24,14 @@ test "closing every room ends the season, and so does quitting" with scenarios {
   })
 }
 
+test "a cold guest doesn't beg for a vent to be shut when it is" with scenarios {
+  scenarios.run(main, autostart: false, () => {
+    input = "build hall d2\nbuild bed d3\ndoor d2\nvent all shut\nnext\nbook 1\nnext\n"
+    output = run_command("--seed 26", input: input).stdout
+    expect output.contains("D3    shut  bright    -8°") and not output.contains("Shut the vent")
+  })
+}
+
 test "nonsense is refused, and the game goes on" with scenarios {
   scenarios.run(main, autostart: false, () => {
     output = play(concat([[0xff, 0x1b, '\n'], "next\r\nsample"]))
