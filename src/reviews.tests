@@ -117,6 +117,24 @@ test "nothing makes up for being sent to town" {
   expect verdict(site, [each(Kind.all)], thaw, 70).1 == 1
 }
 
+test "whatever a guest might say of the vent, the lamps, the suite or the bar is so" {
+  (vent, lamps, plan) = (each(Vent.all), each(Lamps.all), each("bN", "srN"))
+  felt = verdict(set_up(plan, vent, lamps), [each(Kind.all)], each(mild, bitter)).0
+  sayings = felt.flat_map(impression => comments(impression)).join("\n")
+  facts: List<(Text, Bool)> = [
+    ("Shut the vent", vent != :shut),
+    ("vent only for show", vent == :shut),
+    ("Lamps low", lamps == :dim),
+    ("too dark", lamps == :dim),
+    ("Saw a lamp", lamps == :bright),
+    ("carved swan", plan == "srN"),
+    ("We got a cube", plan == "bN"),
+    ("we ate the bar", plan == "srN"),
+    ("NO BAR", plan == "bN"),
+  ]
+  for (words, is_so) in facts { expect is_so or not sayings.contains(words) }
+}
+
 test "every comment fits on a line, after the stars and a name" {
   expect comments(each(Impression.all)).all(saying => saying.char_count() <= 58)
 }
