@@ -15,6 +15,7 @@ table Impression | stars: Int {
   moved          | -1
   dripped_on     | -1
   froze          | -1
+  froze_in_draft | -1
   stuffy         | -1
   heard_stags    | -1
   no_suite       | -1
@@ -67,9 +68,9 @@ fn comments(impression: Impression) -> List<Text> {
     :froze => [
       "I knew it'd be cold. I didn't know it would be personal.",
       "My toothpaste shattered.",
-      "Shut the vent, I beg you.",
       "Wore everything I own, and the suitcase.",
     ]
+    :froze_in_draft => comments(:froze) + ["Shut the vent, I beg you."]
     :stuffy => [
       "By Wednesday we had breathed all the air twice.",
       "It smelled of wet wool and other people.",
@@ -147,7 +148,8 @@ fn is_felt(impression: Impression, visit: Visit, room: Room, log: Log) -> Bool {
     :family_froze => kind == :family and is_cold
     :moved => visit.was_moved
     :dripped_on => kind != :glaciologist and drip_liters <= liters < soak_liters
-    :froze => kind != :family and is_cold
+    :froze => kind != :family and is_cold and room.vent == :shut
+    :froze_in_draft => kind != :family and is_cold and room.vent != :shut
     :stuffy => room.vent == :shut and kind.people >= 3
     :heard_stags => kind != :stag and visit.heard_stags
     :no_suite => kind.expects_suite() and room.kind != :suite

@@ -53,6 +53,15 @@ test "an open vent freezes a family, and a shut one stifles it" {
   expect verdict(set_up("bN", :shut), [:family], mild) == ([:stuffy, :slept_well], 3)
 }
 
+test "the cold costs anyone else one star, and they only blame a vent that's in use" {
+  (vent, felt) = each(
+    (Vent.shut, Impression.froze),
+    (Vent.night, Impression.froze_in_draft),
+    (Vent.open, Impression.froze_in_draft),
+  )
+  expect verdict(set_up("bN", vent), [:couple], bitter) == ([felt], 2)
+}
+
 test "only a glaciologist likes a thaw" {
   hard_thaw = Weather { ..thaw, celsius: 8 }
   expect verdict(set_up("bN"), [:couple], thaw, 70) == ([:dripped_on, :walls_glowed], 3)
