@@ -50,6 +50,10 @@ pub fn Ice.move_to(edit self, edit other: Ice, kilograms: Size) {
   claim @kilograms == old @kilograms - kilograms
   claim other.kilograms == old other.kilograms + kilograms
   claim @heat + other.heat == old @heat + old other.heat
+  claim keeps_its_temperature(old self, self)
+
+  // Moving ice never starts it melting.
+  claim if old @heat <= 0 and old other.heat <= 0 { @heat <= 0 and other.heat <= 0 }
 
   if kilograms == 0 { return }
   share = @heat * kilograms / @kilograms
@@ -57,4 +61,9 @@ pub fn Ice.move_to(edit self, edit other: Ice, kilograms: Size) {
   @heat -= share
   other.kilograms += kilograms
   other.heat += share
+}
+
+// What's left of a piece has its share of the heat that the whole had, to within a kilojoule.
+pub spec fn keeps_its_temperature(whole: Ice, left: Ice) -> Bool {
+  (left.heat * whole.kilograms - whole.heat * left.kilograms).abs() <= whole.kilograms
 }

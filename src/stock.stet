@@ -1,5 +1,5 @@
 // The account of one material, ice or snow. All of it is built, in store or has turned to water.
-import ./ice { Ice }
+import ./ice { Ice, keeps_its_temperature }
 import ./plot { Slab }
 
 pub type Stock {
@@ -40,6 +40,12 @@ pub fn Stock.built_kilograms(self) -> Int {
 pub fn Stock.lay(edit self, slab: Slab, kilograms: Size) {
   require kilograms <= @store.kilograms
 
+  // It arrives as cold as the store was.
+  claim keeps_its_temperature(old @store, @store)
+  claim @piece(slab).kilograms == (old self).piece(slab).kilograms + kilograms
+  claim @piece(slab).heat + @store.heat == (old self).piece(slab).heat + old @store.heat
+  claim changes_no_other_slab(old self, self, slab)
+
   var piece = @piece(slab)
   @store.move_to(edit piece, kilograms)
   @built[slab] = piece
@@ -47,6 +53,9 @@ pub fn Stock.lay(edit self, slab: Slab, kilograms: Size) {
 
 // Moves all that's left of a slab back to the store.
 pub fn Stock.reclaim(edit self, slab: Slab) {
+  claim not @built.has(slab) and changes_no_other_slab(old self, self, slab)
+  claim @store.heat == old @store.heat + (old self).piece(slab).heat
+
   var piece = @built.swap_remove(slab) else return
   piece.move_to(edit @store, piece.kilograms)
 }
@@ -60,10 +69,7 @@ pub fn Stock.warm(edit self, slab: Slab, kilojoules: Int) {
     @piece(slab).heat + 334 * (@water - old @water) == (old self).piece(slab).heat + kilojoules
   }
 
-  claim @store == old @store
-  claim every other: Slab {
-    other == slab or @built.get(other) == (old @built).get(other)
-  }
+  claim @store == old @store and changes_no_other_slab(old self, self, slab)
 
   var piece = @built.get(slab) else return
   @water += piece.warm(kilojoules)
@@ -81,6 +87,12 @@ pub fn Stock.warm_store(edit self, kilojoules: Int) {
   claim identical(@built, old @built)
 
   @water += @store.warm(kilojoules)
+}
+
+spec fn changes_no_other_slab(before: Stock, later: Stock, slab: Slab) -> Bool {
+  every other: Slab {
+    other == slab or later.built.get(other) == before.built.get(other)
+  }
 }
 
 // The heat is enough to bring the whole piece up to 0°C, and then to melt this much of it.
