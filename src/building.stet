@@ -1,7 +1,7 @@
 // The rooms, and the ice and snow that they're made of.
 import ./ice { Ice }
 import ./plot { Side, Slab, Spot }
-import ./stock { Stock, is_only_moved }
+import ./stock { Stock, is_only_moved, slab_takes_up, store_takes_up }
 
 pub const ice_harvest = 300_000  // kilograms
 pub const snow_harvest = 60_000
@@ -146,6 +146,11 @@ pub fn Building.outer_slabs(self, spot: Spot) -> List<Slab> {
 
 // Gives heat, in kilojoules, to a slab's ice or to the snow on it. Negative heat chills it.
 pub fn Building.warm(edit self, material: Material, slab: Slab, kilojoules: Int) {
+  claim match material {
+    :ice => slab_takes_up(old @ice, @ice, slab, kilojoules) and identical(@snow, old @snow)
+    :snow => slab_takes_up(old @snow, @snow, slab, kilojoules) and identical(@ice, old @ice)
+  }
+
   match material {
     :ice => @ice.warm(slab, kilojoules)
     :snow => @snow.warm(slab, kilojoules)
@@ -153,6 +158,9 @@ pub fn Building.warm(edit self, material: Material, slab: Slab, kilojoules: Int)
 }
 
 pub fn Building.warm_stores(edit self, ice_kilojoules: Int, snow_kilojoules: Int) {
+  claim store_takes_up(old @ice, @ice, ice_kilojoules)
+  claim store_takes_up(old @snow, @snow, snow_kilojoules)
+
   @ice.warm_store(ice_kilojoules)
   @snow.warm_store(snow_kilojoules)
 }

@@ -61,15 +61,7 @@ pub fn Stock.reclaim(edit self, slab: Slab) {
 }
 
 pub fn Stock.warm(edit self, slab: Slab, kilojoules: Int) {
-  claim @water - old @water == (old self).piece(slab).kilograms - @piece(slab).kilograms
-  claim @water == old @water or melts((old self).piece(slab), kilojoules, @water - old @water)
-
-  // The slab takes up exactly this heat, unless it melts away, and nothing else takes any.
-  claim if @piece(slab).kilograms > 0 {
-    @piece(slab).heat + 334 * (@water - old @water) == (old self).piece(slab).heat + kilojoules
-  }
-
-  claim @store == old @store and changes_no_other_slab(old self, self, slab)
+  claim slab_takes_up(old self, self, slab, kilojoules)
 
   var piece = @built.get(slab) else return
   @water += piece.warm(kilojoules)
@@ -77,25 +69,33 @@ pub fn Stock.warm(edit self, slab: Slab, kilojoules: Int) {
 }
 
 pub fn Stock.warm_store(edit self, kilojoules: Int) {
-  claim @water == old @water or melts(old @store, kilojoules, @water - old @water)
-
-  // The store takes up exactly this heat, unless it melts away, and nothing else takes any.
-  claim if @store.kilograms > 0 {
-    @store.heat + 334 * (@water - old @water) == old @store.heat + kilojoules
-  }
-
-  claim identical(@built, old @built)
+  claim store_takes_up(old self, self, kilojoules)
 
   @water += @store.warm(kilojoules)
+}
+
+// The slab takes up this heat, and nothing else takes any.
+pub spec fn slab_takes_up(before: Stock, later: Stock, slab: Slab, kilojoules: Int) -> Bool {
+  takes_up(before.piece(slab), later.piece(slab), kilojoules, later.water - before.water)
+    and later.store == before.store
+    and changes_no_other_slab(before, later, slab)
+}
+
+pub spec fn store_takes_up(before: Stock, later: Stock, kilojoules: Int) -> Bool {
+  takes_up(before.store, later.store, kilojoules, later.water - before.water)
+    and identical(later.built, before.built)
+}
+
+// The piece takes up exactly this heat, unless it melts away. It only makes water if the heat is
+// enough to bring all of it up to 0°C, and then to melt that much.
+spec fn takes_up(before: Ice, later: Ice, kilojoules: Int, water: Int) -> Bool {
+  water == before.kilograms - later.kilograms
+    and (water == 0 or (water > 0 and before.heat + kilojoules >= 334 * water))
+    and (later.kilograms == 0 or later.heat + 334 * water == before.heat + kilojoules)
 }
 
 spec fn changes_no_other_slab(before: Stock, later: Stock, slab: Slab) -> Bool {
   every other: Slab {
     other == slab or later.built.get(other) == before.built.get(other)
   }
-}
-
-// The heat is enough to bring the whole piece up to 0°C, and then to melt this much of it.
-spec fn melts(piece: Ice, kilojoules: Int, kilograms: Int) -> Bool {
-  kilograms > 0 and piece.heat + kilojoules >= 334 * kilograms
 }
