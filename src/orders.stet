@@ -3,6 +3,7 @@ import ./building {
   Building, Kind, Lamps, Refusal, Room, Thickness, Vent, is_unheated, reopens_nothing,
 }
 import ./guests { Party }
+import ./hotel { Hotel }
 import ./plot { Side, Spot }
 import ./safety
 import ./season { Season }
@@ -28,11 +29,30 @@ pub spec fn takes_no_time(before: Season, later: Season) -> Bool {
     and identical(later, Season { ..before, hotel: later.hotel })
 }
 
+// A party keeps its room while that's fit to let, unless it's one of those that are named.
+spec fn keeps_bookings(before: Hotel, later: Hotel, named: [Int]) -> Bool {
+  every spot, stay in before.stays {
+    later.stays.get(spot)?.party == stay.party
+      or named.has(stay.party.number)
+      or not hotel.is_fit_to_let(later.building, spot)
+  }
+}
+
+// The parties that an order is meant to move or to put back on the list.
+spec fn Order.named_parties(self) -> [Int] {
+  match self {
+    :book(number, _) => [number]
+    :cancel(numbers) => numbers
+    else => []
+  }
+}
+
 // Carries out all of an order or none of it, and returns what to tell the player.
 pub fn carry_out(edit game: Season, order: Order) -> Text {
   claim if fails { identical(game, old game) }
   claim takes_no_time(old game, game)
   claim game.phase == :building or reopens_nothing(old game.hotel.building, game.hotel.building)
+  claim keeps_bookings(old game.hotel, game.hotel, order.named_parties())
 
   var changed = copy game
   reply = apply(edit changed, order)
@@ -45,6 +65,7 @@ fn refuse(reason: Str) -> never { fail Refusal { reason } }
 fn apply(edit game: Season, order: Order) -> Text {
   claim takes_no_time(old game, game)
   claim game.phase == :building or reopens_nothing(old game.hotel.building, game.hotel.building)
+  claim keeps_bookings(old game.hotel, game.hotel, order.named_parties())
 
   may_build = game.phase == :building
   match order {
@@ -75,6 +96,7 @@ fn apply(edit game: Season, order: Order) -> Text {
 // Parties whose rooms can't be used after the work go back on the list of enquiries.
 fn do_work(edit game: Season, work: fn(edit Building) -> Text fails Refusal) -> Text {
   claim takes_no_time(old game, game)
+  claim keeps_bookings(old game.hotel, game.hotel, [])
 
   var reply = ""
   displaced = game.hotel.alter((edit site) => { reply = work(edit site) })
