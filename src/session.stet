@@ -58,6 +58,14 @@ pub fn Session.respond(edit self, line: Str) -> Text? {
   // Only a command that's understood and accepted changes anything, even what `undo` would do.
   claim if not Session.obey returned _ { identical(self, old self) }
 
+  // A line is one command, and does nothing but what `obey` does for that command.
+  claim Session.obey.calls.size <= 1
+  claim before Session.obey(session, command) {
+    identical(session, old self) and commands.parse(line) returned some(command)
+  }
+
+  claim every Session.obey(session, _) returned _ { identical(self, session) }
+
   {
     command = try commands.parse(line)
     @obey(command)
