@@ -72,6 +72,8 @@ pub fn Season.run_week(edit self) -> Report {
   // The season goes on for just as long as a bedroom is open.
   claim @phase == if week.has_open_bedroom(@hotel.building) { :running } else { :over }
 
+  claim week.has_housed_everyone(@hotel.building, result.log.visits)
+
   // Each party that was booked checks out once, with a review and the bill for its visit.
   claim week.is_register_of(old @hotel, result.log.visits)
   claim is_permutation(result.checkouts.map(checkout => checkout.visit), result.log.visits.values())

@@ -127,6 +127,11 @@ fn Session.give(edit self, order: Order) -> Text {
 }
 
 fn Session.advance(edit self) -> Text {
+  // Once the hotel is open, this plays one week, and leaves the game as that week left it.
+  claim Season.run_week.calls.size == if (old @game).phase == :building { 0 } else { 1 }
+  claim before Season.run_week(game) { identical(game, old @game) }
+  claim every Season.run_week(game) returned _ { identical(@game, game) }
+
   if @game.phase == :building {
     @game.open()
     @earlier.clear()

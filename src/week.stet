@@ -46,17 +46,7 @@ pub fn run(edit inn: Hotel, first_day: Int, conditions: Weather, hours: Int = 7 
 
   // Each party that was booked has a visit, and nobody else has.
   claim is_register_of(old inn, result.visits)
-
-  // It ends the week in town, or in a room of its own that's still fit to let.
-  claim every _, visit in result.visits {
-    visit.was_sent_to_town or hotel.is_fit_to_let(inn.building, visit.room)
-  }
-
-  claim every a, first in result.visits {
-    every b, second in result.visits {
-      a == b or first.was_sent_to_town or second.was_sent_to_town or first.room != second.room
-    }
-  }
+  claim has_housed_everyone(inn.building, result.visits)
 
   var log = Log {
     weather: conditions,
@@ -110,6 +100,18 @@ pub spec fn is_register_of(inn: Hotel, visits: Map<Int, Visit>) -> Bool {
   (every _, stay in inn.stays { visits.get(stay.party.number)?.party == stay.party })
     and every number, _ in visits {
       any _, stay in inn.stays { stay.party.number == number }
+    }
+}
+
+// Each party is in town, or in a room of its own that's fit to let.
+pub spec fn has_housed_everyone(site: Building, visits: Map<Int, Visit>) -> Bool {
+  (every _, visit in visits {
+    visit.was_sent_to_town or hotel.is_fit_to_let(site, visit.room)
+  })
+    and every a, first in visits {
+      every b, second in visits {
+        a == b or first.was_sent_to_town or second.was_sent_to_town or first.room != second.room
+      }
     }
 }
 
