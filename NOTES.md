@@ -4,6 +4,10 @@
 - **What is "unsafe"?** Here it's a wall or a roof under 20 cm. Cold, drips and stale air only cost stars.
 - **What if a room turns unsafe with guests in it?** They leave that hour, for another safe bedroom or for town.
 - **Which bars may guests use?** Here it's any bar that's safe and has a safe way out, even if they have to go outdoors to reach it.
+- **Does a party that has slept all seven nights get a refund?** Here it does, if it's sent to town on its last morning, even while it's out. The alternative is to charge for the nights that it had.
+- **Which room does a party that's moved pay for and review?** Here it's the last, as if it had been there all week, so a late move to a suite costs it a quarter more. The alternative is to go by the night.
+- **Should a closed room still count once it has melted away?** Here it shades its neighbors, blocks doors and keeps snow off the shared wall until it's quarried, however little is left of it. The alternative is to clear it when its ice is gone.
+- **What happens to a closed room's vent?** Here it stays as it was left, and can't be seen or changed. The alternative is to shut it when the room closes.
 - **Is snow part of the ice?** Here it has an account of its own, under the same rules. A roof counts as wall.
 - **What is a wing?** Here it's a fixed part of the plot: north, south, east, west or middle.
 - **Which is "the last room"?** Here it's the last bedroom or suite. Halls and bars don't keep the season going.
@@ -20,7 +24,6 @@
 ## Other rules
 - Each wall, roof, snowbank and store has one temperature. Water runs off, and never freezes again.
 - A short store goes to the thinnest walls and roofs first.
-- A closed room shades its neighbors and blocks doors until it's quarried, however little is left of it.
 - A door lets in outdoor air, unless it's blocked or its room has closed. Then it isn't on the plan either. A blocked door comes back when what's in its way is quarried.
 - Building on an open room changes its kind, for no ice. A hall that becomes a bedroom loses its door.
 - An order that makes a booked room unusable puts its party back on the list.
@@ -28,7 +31,7 @@
 - Guests are out from 10 to 16 o'clock, and spread over the usable bars from 16 to 20. They pay for a night at the bar if one is usable at 18.
 - A party that has to leave its room gets the sturdiest free one.
 - There's no upkeep for a week in which the last bedroom closes before the first midnight.
-- A party that's sent to town pays nothing, however long it stayed. One that's moved pays for its last room.
+- A party that's sent to town pays nothing, however long it stayed. A night counts if the party still has a room at 8 o'clock.
 - A stag party is heard by whoever is next door in any hour from 20 to 8 o'clock, through a wall under 40 cm.
 - A critic's review counts as four.
 - The weather depends on the seed alone. A week is within 2°C of its forecast, and its sky may differ.

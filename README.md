@@ -38,6 +38,8 @@ every command. After `next` come the guest book, the drip report and the new flo
 The ice:
 - Ice only melts once it has taken up the heat that brings it to 0°C, and then 334 kJ more for each
   kilogram. Nothing but heat makes water. How much heat reaches each piece is only tested.
+- Ice that's taken from the store is as cold as the store was, and quarried ice takes its own cold
+  back there.
 - Wall, store and water always add up to the harvest, for ice and for snow. That all of the wall
   belongs to some room is only tested.
 - Only letting a week go by makes water. No other command, not even `undo`, changes the water or
@@ -48,7 +50,8 @@ The guests:
 - Every party's room is a safe bedroom or suite with a safe way out, after every order and every
   hour of melting.
 - A way out is found whenever there is one, so any such room can be let if it's free.
-- No party has two rooms, and a booking never takes another party's room.
+- No party has two rooms. No order costs a party its room, unless it cancels or moves that party's
+  booking, or leaves the room unfit to let.
 - After each hour, every room that's still open is safe. The inspection condemns no safe room.
 - Every booked party ends its week in town, or in a safe room of its own with a safe way out. That
   it's only moved or sent to town when it has to be is only tested.
@@ -66,6 +69,8 @@ The commands:
   score.
 - A room that's closed when a week ends stays closed, whatever you type. (`undo` can take back this
   week's `close`, and in midwinter you can quarry a room and build a new one.)
+- Once the hotel is open, `next` plays one week, and changes the game in no other way. How long a
+  week lasts is only tested.
 - A week ends the season just when it leaves no bedroom or suite open.
 
 ## What's only tested
@@ -76,7 +81,9 @@ The commands:
 - That the proofs' idea of a way out is the right one, and that the shortest is found. Both are
   compared with a flood from the doors, in every 3 by 2 hotel of bedrooms, halls and south doors,
   and in 1,000 larger ones with bars, closed rooms, thin walls and doors on every side.
-- The weather, and the flow of heat.
+- The weather, and the flow of heat. In generated hotels, a door lets air in just when the floor
+  plan shows it.
+- Who hears a stag party, which is compared with the model while rooms give way and parties move.
 - That every season ends, and that care makes it longer.
 - Reading commands, what each order does, offers, what reviews say, and all that's printed.
 
