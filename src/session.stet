@@ -84,6 +84,12 @@ fn Session.obey(edit self, command: Command) -> Text {
     identical(@game.hotel, old @game.hotel)
   }
 
+  // After that, it plays one week, and leaves the game as that week left it.
+  claim Season.run_week.calls.size
+    == if command is :next and (old @game).phase != :building { 1 } else { 0 }
+  claim before Season.run_week(game) { identical(game, old @game) }
+  claim every Season.run_week(game) returned _ { identical(@game, game) }
+
   // `undo` goes back to just before the latest order that it hasn't taken back yet.
   claim if succeeds and command is :order(_) { identical(@earlier, old @earlier + [old @game]) }
   claim if command is :undo {
@@ -127,11 +133,6 @@ fn Session.give(edit self, order: Order) -> Text {
 }
 
 fn Session.advance(edit self) -> Text {
-  // Once the hotel is open, this plays one week, and leaves the game as that week left it.
-  claim Season.run_week.calls.size == if (old @game).phase == :building { 0 } else { 1 }
-  claim before Season.run_week(game) { identical(game, old @game) }
-  claim every Season.run_week(game) returned _ { identical(@game, game) }
-
   if @game.phase == :building {
     @game.open()
     @earlier.clear()
