@@ -1,8 +1,8 @@
 // These tests run the real main on a simulated machine.
 import server/scenarios { CommandResult, becomes_true, run_command, start_command }
 
-fn play(input: [u8]) -> Text {
-  result = run_command("--seed 7", input: input)
+fn play(input: [u8], seed: Int = 7) -> Text {
+  result = run_command("--seed {seed}", input: input)
   expect result.exit_code == 0 and result.stderr == ""
   result.stdout
 }
@@ -56,5 +56,32 @@ test "the help and a whole season fit in 80 columns" with scenarios {
   scenarios.run(main, autostart: false, () => {
     output = play("help\nsample\nnext\n" + "book all\npatch all\nforecast\nnext\n".repeat(20))
     expect output.lines().filter(line => line.char_count() > 80) == []
+  })
+}
+
+// Opens a hotel with its door in the hall D3 and C3's vent shut, and books it for some weeks.
+// Returns all that's printed from the last week's news on.
+fn last_week(seed: Int, rooms: Str, booking: Str, weeks: Int) -> Text {
+  opening = "build hall d3\n{rooms}\ndoor d3\nvent c3 shut\nnext\n"
+  output = play(opening + "{booking}\nnext\n".repeat(weeks), seed)
+  output.split_text("The week turned out").get(weeks) else panic("the season ended too soon")
+}
+
+test "a party that's forced to move to a suite pays only what it offered" with scenarios {
+  scenarios.run(main, autostart: false, () => {
+    news = last_week(28, "build bed c3\nbuild suite e3", "book 1 c3", 6)
+    expect news.contains("! 10 March: Novak has to move from C3 to E3.\n")
+    expect news.contains(" Novak, E3: ")
+    expect news.contains("Takings 4,800 kr,")
+  })
+}
+
+test "a party that's moved from a suite only pays the extra quarter for another" with scenarios {
+  (rooms, takings) =
+    each(("build suite c3 e3", "36,000"), ("build suite c3\nbuild bed e3", "28,800"))
+  scenarios.run(main, autostart: false, () => {
+    news = last_week(28, rooms, "book 1 c3", 5)
+    expect news.contains("! 4 March: Ito has to move from C3 to E3.\n")
+    expect news.contains("Takings {takings} kr,")
   })
 }
