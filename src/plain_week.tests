@@ -14,6 +14,7 @@ pub data Guest {
   nights: Int = 0,
   bar_nights: Int = 0,
   moves: Int = 0,
+  moved_from_bedroom: Bool = false,
   is_in_town: Bool = false,
   heard_stags: Bool = false,
 }
@@ -92,11 +93,18 @@ fn Outcome.inspect(edit self) {
     })
 
     @guests.push(match free.max_by(spot => @thinnest_cm(spot)) {
-      some(room) => Guest { ..guest, room, moves: guest.moves + 1 }
+      some(room) => Guest {
+        ..guest,
+        room,
+        moves: guest.moves + 1,
+        moved_from_bedroom: guest.moved_from_bedroom or not @is_suite(guest.room),
+      }
       none => Guest { ..guest, is_in_town: true }
     })
   }
 }
+
+fn Outcome.is_suite(self, spot: Spot) -> Bool { @site.rooms.get(spot)?.kind == :suite }
 
 fn Outcome.has_way_out(self, spot: Spot) -> Bool { safety.way_out(@site, spot) is not none }
 
@@ -106,6 +114,6 @@ fn Outcome.thinnest_cm(self, spot: Spot) -> Int {
 
 pub fn Outcome.bill(self, guest: Guest) -> Int {
   if guest.is_in_town { return 0 }
-  quarters = if @site.rooms.get(guest.room)?.kind == :suite { 5 } else { 4 }
+  quarters = if @is_suite(guest.room) and not guest.moved_from_bedroom { 5 } else { 4 }
   guest.party.offer * quarters / 4 + 150 * guest.party.kind.people * guest.bar_nights
 }

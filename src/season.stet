@@ -3,6 +3,7 @@ import random { Rng }
 import ./building { Building, Refusal }
 import ./guests { Party, Reputation }
 import ./hotel { Hotel }
+import ./plot { Spot }
 import ./reviews { Review }
 import ./weather { Weather }
 import ./week { Log, Visit }
@@ -81,6 +82,16 @@ pub fn Season.run_week(edit self) -> Report {
     checkout.paid == amount_due(checkout.visit, old @hotel.building)
   }
 
+  // Wherever a party ends up, its room costs no more than the one that it was booked into.
+  claim every booked, stay in old @hotel.stays {
+    every checkout in result.checkouts {
+      if checkout.visit.party == stay.party and stay.party.offer >= 0 {
+        checkout.paid - drinks_due(checkout.visit)
+          <= room_price(stay.party, booked, old @hotel.building)
+      }
+    }
+  }
+
   claim @kronor == old @kronor + result.checkouts.sum(checkout => checkout.paid) - result.upkeep
 
   conditions = weather.of_week(@seed, @week).1
@@ -124,12 +135,16 @@ fn Season.checkouts(self, log: Log) -> List<Checkout> {
   checkouts
 }
 
+spec fn room_price(party: Party, room: Spot, site: Building) -> Int {
+  if site.rooms.get(room)?.kind == :suite { party.offer + party.offer / 4 } else { party.offer }
+}
+
+spec fn drinks_due(visit: Visit) -> Int { 150 * visit.party.kind.people * visit.bar_nights }
+
 // A party pays for the kind of room that it ends up in, and nothing if it was sent to town.
 spec fn amount_due(visit: Visit, site: Building) -> Int {
-  offer = visit.party.offer
-  room = if site.rooms.get(visit.room)?.kind == :suite { offer + offer / 4 } else { offer }
-  drinks = 150 * visit.party.kind.people * visit.bar_nights
-  if visit.was_sent_to_town { 0 } else { room + drinks }
+  room = room_price(visit.party, visit.room, site)
+  if visit.was_sent_to_town { 0 } else { room + drinks_due(visit) }
 }
 
 fn bill(visit: Visit, site: Building) -> Int {

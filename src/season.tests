@@ -21,6 +21,26 @@ test "takings are the offers, a quarter more for a suite and the bar bills, less
   expect (season.week, season.today, season.guest_nights) == (1, 7, 42)
 }
 
+test "a party pays the extra quarter just when every room that it had was a suite" {
+  kinds = "{each("b", "s")}{each("b", "s")}{each("b", "s")}"
+  moves = each(0..=2)
+  rooms = [at("a1"), at("b1"), at("c1")]
+
+  // The hall behind A1 gives way first, and then B1's. The sturdier B1 is offered before C1.
+  var site = drawn([kinds, "hhS"])
+  melt_to(edit site, at("c1").roof(), 4_000)
+  for i in 0..moves {
+    melt_to(edit site, at(["a2", "b2"][i]).roof(), 2_020 + 150 * i)
+  }
+
+  var season = Season { ..opened(site), week: 13, today: 91 }
+  season.hotel.check_in(party(1, :couple), at("c1"))  // A booking that's changed doesn't count.
+  season.hotel.check_in(party(1, :couple), at("a1"))
+  checkout = season.run_week().checkouts[0]
+  expect checkout.visit.room == rooms[moves]
+  expect checkout.paid == if kinds[..moves + 1].has('b') { 10_000 } else { 12_500 }
+}
+
 test "a party that's sent to town pays nothing, and a critic's word goes furthest" {
   var site = drawn(["bN"])
   melt_to(edit site, at("a1").roof(), 2_100)
