@@ -5,7 +5,6 @@
 - **What if a room turns unsafe with guests in it?** They leave that hour, for another safe bedroom or for town.
 - **Which bars may guests use?** Here it's any bar that's safe and has a safe way out, even if they have to go outdoors to reach it.
 - **Does a party that has slept all seven nights get a refund?** Here it does, if it's sent to town on its last morning, even while it's out. The alternative is to charge for the nights that it had.
-- **Which room does a party that's moved pay for and review?** Here it's the last, as if it had been there all week, so a late move to a suite costs it a quarter more. The alternative is to go by the night.
 - **Should a closed room still count once it has melted away?** Here it shades its neighbors, blocks doors and keeps snow off the shared wall until it's quarried, however little is left of it. The alternative is to clear it when its ice is gone.
 - **What happens to a closed room's vent?** Here it stays as it was left, and can't be seen or changed. The alternative is to shut it when the room closes.
 - **Is snow part of the ice?** Here it has an account of its own, under the same rules. A roof counts as wall.
@@ -20,6 +19,7 @@
 5. A command that's refused changes nothing, not even what `undo` can take back.
 6. A room that's closed when a week ends stays closed, and every season comes to an end.
 7. Every booked party ends its week in a safe room or in town, with one review and one bill.
+8. A move never makes a party's room cost more than the one that it was booked into.
 
 ## Other rules
 - Each wall, roof, snowbank and store has one temperature. Water runs off, and never freezes again.
@@ -30,6 +30,7 @@
 - `book all` takes the best offers. Unless you name the room, suites are kept for honeymoons and critics while other rooms are free, and the sturdiest room goes first.
 - Guests are out from 10 to 16 o'clock, and spread over the usable bars from 16 to 20. They pay for a night at the bar if one is usable at 18.
 - A party that has to leave its room gets the sturdiest free one.
+- A party that's moved reviews its last room, as if it had been there all week, and takes a star off for the move.
 - There's no upkeep for a week in which the last bedroom closes before the first midnight.
 - A party that's sent to town pays nothing, however long it stayed. A night counts if the party still has a room at 8 o'clock.
 - A stag party is heard by whoever is next door in any hour from 20 to 8 o'clock, through a wall under 40 cm.

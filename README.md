@@ -31,6 +31,8 @@ every command. After `next` come the guest book, the drip report and the new flo
 - Snow keeps the sun off, and the guests' heat in. Vents help in a frost, and hurt in a thaw.
 - Offers rise with the date and with your reviews. A suite earns a quarter more, a bar earns 150 kr
   a guest a night, and every open room costs 2,000 kr a week.
+- A party only pays the extra quarter if every room that it had during the week was a suite.
+  Changing its booking before `next` doesn't count.
 - The season ends when the last bedroom closes. To see May, saw up one wing to patch another.
 
 ## What's proved
@@ -58,9 +60,10 @@ The guests:
 - Body heat is only counted in rooms that are let, and in safe bars with a safe way out. Where it
   goes from there is only tested.
 - Every booked party checks out once, with one review and one bill, and the purse gets the bills
-  less the upkeep. A bill is the offer, a quarter more for a suite, and 150 kr a guest for each
-  night at the bar, or nothing for a party that's sent to town. Counting those nights, and the
-  upkeep, is only tested.
+  less the upkeep. A bill is the offer, a quarter more if all of the party's rooms were suites, and
+  150 kr a guest for each night at the bar, or nothing for a party that's sent to town. Counting
+  those nights, listing the rooms between its first and its last, and the upkeep are only tested.
+- A move never makes a party's room cost more than the one that it was booked into.
 
 The commands:
 - A line that's refused changes nothing, not even what `undo` can take back. Nor do `forecast`,

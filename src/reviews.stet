@@ -146,7 +146,7 @@ fn is_felt(impression: Impression, visit: Visit, room: Room, log: Log) -> Bool {
     :sent_to_town => visit.was_sent_to_town
     :soaked => kind != :glaciologist and liters >= soak_liters
     :family_froze => kind == :family and is_cold
-    :moved => visit.was_moved
+    :moved => not visit.earlier_rooms.is_empty()
     :dripped_on => kind != :glaciologist and drip_liters <= liters < soak_liters
     :froze => kind != :family and is_cold and room.vent == :shut
     :froze_in_draft => kind != :family and is_cold and room.vent != :shut

@@ -85,9 +85,8 @@ pub fn Season.run_week(edit self) -> Report {
   // Wherever a party ends up, its room costs no more than the one that it was booked into.
   claim every booked, stay in old @hotel.stays {
     every checkout in result.checkouts {
-      if checkout.visit.party == stay.party and stay.party.offer >= 0 {
-        checkout.paid - drinks_due(checkout.visit)
-          <= room_price(stay.party, booked, old @hotel.building)
+      if checkout.visit.party == stay.party {
+        is_within_price(checkout, booked, old @hotel.building)
       }
     }
   }
@@ -121,6 +120,9 @@ pub fn Season.run_week(edit self) -> Report {
 fn Season.checkouts(self, log: Log) -> List<Checkout> {
   claim is_permutation(result.map(checkout => checkout.visit), log.visits.values())
   claim every checkout in result { checkout.paid == amount_due(checkout.visit, log.before) }
+  claim every checkout in result {
+    is_within_price(checkout, checkout.visit.booked_room(), log.before)
+  }
 
   var rng = @guest_rng(), page = List<Text>(), checkouts = List<Checkout>()
   visits = log.visits.values().sorted_by(visit => visit.party.number)
@@ -141,9 +143,18 @@ spec fn room_price(party: Party, room: Spot, site: Building) -> Int {
 
 spec fn drinks_due(visit: Visit) -> Int { 150 * visit.party.kind.people * visit.bar_nights }
 
-// A party pays for the kind of room that it ends up in, and nothing if it was sent to town.
+// Drinks aside, the party paid no more than this room's price.
+spec fn is_within_price(checkout: Checkout, room: Spot, site: Building) -> Bool {
+  party = checkout.visit.party
+  if party.offer >= 0 {
+    checkout.paid - drinks_due(checkout.visit) <= room_price(party, room, site)
+  }
+}
+
+// A party only pays for a suite if it had no bedroom, and pays nothing if it was sent to town.
 spec fn amount_due(visit: Visit, site: Building) -> Int {
-  room = room_price(visit.party, visit.room, site)
+  had_bedroom = any spot in visit.earlier_rooms { site.rooms.get(spot)?.kind != :suite }
+  room = if had_bedroom { visit.party.offer } else { room_price(visit.party, visit.room, site) }
   if visit.was_sent_to_town { 0 } else { room + drinks_due(visit) }
 }
 
@@ -152,12 +163,12 @@ fn bill(visit: Visit, site: Building) -> Int {
 
   // Unless it's sent to town, a party pays at least what it offered.
   claim if visit.was_sent_to_town { result == 0 }
-  claim if not visit.was_sent_to_town and visit.party.offer >= 0 and visit.bar_nights >= 0 {
-    result >= visit.party.offer
-  }
+  claim if not visit.was_sent_to_town and visit.party.offer >= 0 { result >= visit.party.offer }
 
   if visit.was_sent_to_town { return 0 }
-  percent = if site.rooms.get(visit.room)?.kind == :suite { suite_percent } else { 100 }
+  rooms = visit.earlier_rooms + [visit.room]
+  had_only_suites = rooms.all(room => site.rooms.get(room)?.kind == :suite)
+  percent = if had_only_suites { suite_percent } else { 100 }
   visit.party.offer * percent / 100 + visit.bar_nights * visit.party.kind.people * bar_bill
 }
 

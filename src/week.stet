@@ -16,12 +16,14 @@ pub type Incident =
 pub data Visit {
   party: Party,
   room: Spot,
-  nights: Int = 0,
-  bar_nights: Int = 0,
+  earlier_rooms: List<Spot> = [],
+  nights: Size = 0,
+  bar_nights: Size = 0,
   heard_stags: Bool = false,
-  was_moved: Bool = false,
   was_sent_to_town: Bool = false,
 }
+
+pub spec fn Visit.booked_room(self) -> Spot { @earlier_rooms.first() else @room }
 
 pub data Log {
   weather: Weather,
@@ -84,7 +86,7 @@ fn arrivals(inn: Hotel) -> Map<Int, Visit> {
   var visits = Map<Int, Visit>()
   for room, stay in inn.stays {
     invariant every spot, booked in inn.stays {
-      _rest.has(spot) or visits.get(booked.party.number)?.party == booked.party
+      _rest.has(spot) or booking(visits, booked.party.number) == (booked.party, spot)
     }
 
     invariant every number, visit in visits { inn.stays.get(visit.room)?.party.number == number }
@@ -95,9 +97,15 @@ fn arrivals(inn: Hotel) -> Map<Int, Visit> {
   visits
 }
 
-// The visits are those of the parties that have rooms in this hotel.
+// Returns the party with this number, and the room that it began the week in.
+spec fn booking(visits: Map<Int, Visit>, number: Int) -> (Party, Spot)? {
+  visit = visits.get(number) else return none
+  (visit.party, visit.booked_room())
+}
+
+// The visits are those of the parties that have rooms in this hotel, and began in those rooms.
 pub spec fn is_register_of(inn: Hotel, visits: Map<Int, Visit>) -> Bool {
-  (every _, stay in inn.stays { visits.get(stay.party.number)?.party == stay.party })
+  (every spot, stay in inn.stays { booking(visits, stay.party.number) == (stay.party, spot) })
     and every number, _ in visits {
       any _, stay in inn.stays { stay.party.number == number }
     }
@@ -120,13 +128,13 @@ spec fn is_settled(inn: Hotel, number: Int, visit: Visit) -> Bool {
   visit.was_sent_to_town or inn.stays.get(visit.room)?.party.number == number
 }
 
-spec fn has_same_parties(before: Map<Int, Visit>, later: Map<Int, Visit>) -> Bool {
-  every number: Int { later.get(number)?.party == before.get(number)?.party }
+spec fn has_same_bookings(before: Map<Int, Visit>, later: Map<Int, Visit>) -> Bool {
+  every number: Int { booking(later, number) == booking(before, number) }
 }
 
 spec fn has_same_places(before: Map<Int, Visit>, later: Map<Int, Visit>) -> Bool {
   every number: Int {
-    later.get(number)?.party == before.get(number)?.party
+    booking(later, number) == booking(before, number)
       and later.get(number)?.room == before.get(number)?.room
       and later.get(number)?.was_sent_to_town == before.get(number)?.was_sent_to_town
   }
@@ -210,7 +218,7 @@ fn melt_and_rehouse(edit inn: Hotel, air: Air, outdoors: Outdoors, edit log: Log
   proved require every number, visit in log.visits { is_settled(inn, number, visit) }
 
   claim every number, visit in log.visits { is_settled(inn, number, visit) }
-  claim has_same_parties(old log.visits, log.visits)
+  claim has_same_bookings(old log.visits, log.visits)
   claim reopens_nothing(old inn.building, inn.building) and has_only_safe_rooms(inn.building)
 
   displaced = inn.alter((edit site) => {
@@ -219,7 +227,7 @@ fn melt_and_rehouse(edit inn: Hotel, air: Air, outdoors: Outdoors, edit log: Log
   })
 
   for at, (from, party) in displaced {
-    invariant has_same_parties(old log.visits, log.visits)
+    invariant has_same_bookings(old log.visits, log.visits)
     invariant every number, visit in log.visits {
       is_settled(inn, number, visit)
         or any i in at..displaced.size { displaced[i].1.number == number }
@@ -268,7 +276,7 @@ fn rehouse(edit inn: Hotel, party: Party, from: Spot, edit log: Log) {
 
   // Nobody else is disturbed.
   claim every number: Int {
-    log.visits.get(number)?.party == (old log).visits.get(number)?.party
+    booking(log.visits, number) == booking(old log.visits, number)
       and (number == party.number or log.visits.get(number) == (old log).visits.get(number))
   }
 
@@ -284,8 +292,8 @@ fn rehouse(edit inn: Hotel, party: Party, from: Spot, edit log: Log) {
   }
 
   inn.check_in(party, room) catch _ { panic("the room was free") }
+  visit.earlier_rooms.push(visit.room)
   visit.room = room
-  visit.was_moved = true
   log.incidents.push((log.last_day, :moved(party, from, room)))
 }
 

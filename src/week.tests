@@ -38,7 +38,7 @@ test "when a room gives way, its guests move to a free one" {
   expect log.incidents.map(entry => entry.1)
     == [:condemned(at("a1"), at("a1").roof()), :moved(stags(), at("a1"), at("c1"))]
   expect log.visits.values()
-    == [Visit { party: stags(), room: at("c1"), nights: 7, was_moved: true }]
+    == [Visit { party: stags(), room: at("c1"), earlier_rooms: [at("a1")], nights: 7 }]
 }
 
 test "when the only way out gives way, they go to town" {
