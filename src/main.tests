@@ -85,3 +85,28 @@ test "a party that's moved from a suite only pays the extra quarter for another"
     expect news.contains("Takings {takings} kr,")
   })
 }
+
+test "a party that loses its room after its seventh night pays, and reviews it" with scenarios {
+  scenarios.run(main, autostart: false, () => {
+    news = last_week(25, "build bed c3", "book all", 5)
+    expect news.contains("Takings 26,000 kr,")
+    expect news.contains("! 8 March: Park has to leave C3, and checks out early.\n")
+    expect news.contains("★★★★☆ Park, C3: \"So thin that it glows. Go now, while it's there.\"")
+  })
+}
+
+test "a party that has had its seventh night isn't moved to a free room" with scenarios {
+  scenarios.run(main, autostart: false, () => {
+    news = last_week(25, "build suite c3 e3", "book 1 c3", 5)
+    expect news.contains("! 8 March: Walsh has to leave C3, and checks out early.\n")
+    expect news.contains("★★★★★ Walsh, C3: ") and news.contains("Takings 18,750 kr,")
+  })
+}
+
+test "a party that loses its room during its seventh night is refunded" with scenarios {
+  scenarios.run(main, autostart: false, () => {
+    news = last_week(2, "build bed c3", "book all", 6)
+    expect news.contains("! 15 March: Rossi has to leave C3, and is bused to town with a refund.\n")
+    expect news.contains("★☆☆☆☆ Rossi, C3: ") and news.contains("Takings 0 kr,")
+  })
+}
