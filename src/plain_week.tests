@@ -16,6 +16,7 @@ pub data Guest {
   moves: Int = 0,
   moved_from_bedroom: Bool = false,
   is_in_town: Bool = false,
+  was_bused: Bool = false,
   heard_stags: Bool = false,
 }
 
@@ -85,6 +86,11 @@ fn Outcome.inspect(edit self) {
   leaving = @guests.filter(guest => not guest.is_in_town and not @has_way_out(guest.room))
   for guest in leaving {
     @guests.retain(other => other != guest)
+    if guest.nights == 7 {
+      @guests.push(Guest { ..guest, is_in_town: true })
+      continue
+    }
+
     free = plot.all_spots().filter(spot => {
       @site.rooms.get(spot) is some(room)
         and room.kind is :bedroom | :suite
@@ -99,7 +105,7 @@ fn Outcome.inspect(edit self) {
         moves: guest.moves + 1,
         moved_from_bedroom: guest.moved_from_bedroom or not @is_suite(guest.room),
       }
-      none => Guest { ..guest, is_in_town: true }
+      none => Guest { ..guest, is_in_town: true, was_bused: true }
     })
   }
 }
@@ -113,7 +119,7 @@ fn Outcome.thinnest_cm(self, spot: Spot) -> Int {
 }
 
 pub fn Outcome.bill(self, guest: Guest) -> Int {
-  if guest.is_in_town { return 0 }
+  if guest.was_bused { return 0 }
   quarters = if @is_suite(guest.room) and not guest.moved_from_bedroom { 5 } else { 4 }
   guest.party.offer * quarters / 4 + 150 * guest.party.kind.people * guest.bar_nights
 }

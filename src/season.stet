@@ -91,6 +91,11 @@ pub fn Season.run_week(edit self) -> Report {
     }
   }
 
+  // A party is refunded just when it has had fewer than seven nights.
+  claim every checkout in result.checkouts {
+    if checkout.visit.party.offer > 0 { (checkout.paid == 0) == (checkout.visit.nights < 7) }
+  }
+
   claim @kronor == old @kronor + result.checkouts.sum(checkout => checkout.paid) - result.upkeep
 
   conditions = weather.of_week(@seed, @week).1

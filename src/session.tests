@@ -1,5 +1,7 @@
 import random
 import ./building { Building, Kind, Lamps, Thickness, Vent }
+import ./fixtures { at, drawn, melt_to }
+import ./hotel { Hotel }
 import ./plain_week { Guest, Outcome }
 import ./plot { Side, Spot, Wing }
 import ./weather
@@ -138,7 +140,7 @@ fn check_week(before: Building, later: Building) {
   expect later.snow.built.all((slab, _) => outer.has(slab))
 }
 
-// Each party has one line in the guest book, and the news tells of every move and every bus.
+// Each party has one line in the guest book, and the news tells of every move and departure.
 fn check_news(news: Str, week: Outcome) {
   lines = news.lines()
   expect lines.count(line => line.starts_with("★")) == week.guests.size
@@ -146,9 +148,13 @@ fn check_news(news: Str, week: Outcome) {
     name = guest.party.name
     reviews = lines.filter(line => line.contains(" {name}, {guest.room}: "))
     expect reviews.size == 1
-    expect if guest.is_in_town { reviews[0].starts_with("★☆☆☆☆") }
+    expect if guest.was_bused { reviews[0].starts_with("★☆☆☆☆") }
     expect news.count(": {name} has to move from") == guest.moves
     expect news.contains(": {name} has to leave {guest.room},") == guest.is_in_town
+    how = if guest.was_bused { "is bused to town with a refund" } else { "checks out early" }
+    expect if guest.is_in_town {
+      news.contains(": {name} has to leave {guest.room}, and {how}.")
+    }
   }
 }
 
@@ -240,8 +246,26 @@ test "the same holds when guests are moved, are sent to town and lose their bar"
 
   expect stranded_bar_weeks > 0
   expect guests.any(guest => guest.moves > 0 and not guest.is_in_town)
-  expect guests.any(guest => guest.moves > 0 and guest.is_in_town)
+  expect guests.any(guest => guest.moves > 0 and guest.was_bused)
   expect guests.any(guest => not guest.is_in_town and 0 < guest.bar_nights < 7)
+}
+
+// A1's roof, or that of the hall that leads to it, lasts a little longer each time, until it lasts
+// the week. In the second plan, there's a suite to move to.
+test "the same holds whenever in the week a party loses its room or its way out" {
+  (plan, weak) = (each("bhrN", "bhrNs"), each("a1", "b1"))
+  var early_checkouts = 0
+  for kilograms in 2_000..4_500 by 10 {
+    var site = drawn([plan])
+    melt_to(edit site, at(weak).roof(), kilograms)
+    var session = Session { game: Season { seed: 1, hotel: Hotel(site), week: 13, today: 91 } }
+    for line in ["next", "book 1 a1"] { _ = session.respond(line) }
+    guest = play_week(edit session)[0]
+    if guest.moves == 0 and not guest.is_in_town { break }
+    if guest.is_in_town and not guest.was_bused { early_checkouts += 1 }
+  }
+
+  expect early_checkouts > 0
 }
 
 test "even an empty two-room hotel, patched with the whole harvest, is gone by July" {
