@@ -4,7 +4,6 @@
 - **What is "unsafe"?** Here it's a wall or a roof under 20 cm. Cold, drips and stale air only cost stars.
 - **What if a room turns unsafe with guests in it?** They leave that hour, for another safe bedroom or for town.
 - **Which bars may guests use?** Here it's any bar that's safe and has a safe way out, even if they have to go outdoors to reach it.
-- **Does a party that has slept all seven nights get a refund?** Here it does, if it's sent to town on its last morning, even while it's out. The alternative is to charge for the nights that it had.
 - **Should a closed room still count once it has melted away?** Here it shades its neighbors, blocks doors and keeps snow off the shared wall until it's quarried, however little is left of it. The alternative is to clear it when its ice is gone.
 - **What happens to a closed room's vent?** Here it stays as it was left, and can't be seen or changed. The alternative is to shut it when the room closes.
 - **Is snow part of the ice?** Here it has an account of its own, under the same rules. A roof counts as wall.
@@ -20,6 +19,7 @@
 6. A room that's closed when a week ends stays closed, and every season comes to an end.
 7. Every booked party ends its week in a safe room or in town, with one review and one bill.
 8. A move never makes a party's room cost more than the one that it was booked into.
+9. A party is refunded just when it has had fewer than seven nights. None stays in an unsafe room, or one with no safe way out, to finish its week.
 
 ## Other rules
 - Each wall, roof, snowbank and store has one temperature. Water runs off, and never freezes again.
@@ -29,10 +29,11 @@
 - An order that makes a booked room unusable puts its party back on the list.
 - `book all` takes the best offers. Unless you name the room, suites are kept for honeymoons and critics while other rooms are free, and the sturdiest room goes first.
 - Guests are out from 10 to 16 o'clock, and spread over the usable bars from 16 to 20. They pay for a night at the bar if one is usable at 18.
-- A party that has to leave its room gets the sturdiest free one.
+- A party that has to leave its room before it has had seven nights gets the sturdiest free one.
 - A party that's moved reviews its last room, as if it had been there all week, and takes a star off for the move.
 - There's no upkeep for a week in which the last bedroom closes before the first midnight.
-- A party that's sent to town pays nothing, however long it stayed. A night counts if the party still has a room at 8 o'clock.
+- A party that checks out early reviews its last room as one that stayed until noon would. Leaving early costs no star.
+- A night counts if the party still has a room at 8 o'clock.
 - A stag party is heard by whoever is next door in any hour from 20 to 8 o'clock, through a wall under 40 cm.
 - A critic's review counts as four.
 - The weather depends on the seed alone. A week is within 2°C of its forecast, and its sky may differ.

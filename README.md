@@ -33,6 +33,9 @@ every command. After `next` come the guest book, the drip report and the new flo
   a guest a night, and every open room costs 2,000 kr a week.
 - A party only pays the extra quarter if every room that it had during the week was a suite.
   Changing its booking before `next` doesn't count.
+- A party that loses its room or its way out is moved, or else bused to town with a full refund. But
+  once it has had its seventh night, at 8 on its last morning, it checks out early and pays its
+  whole bill, bar included.
 - The season ends when the last bedroom closes. To see May, saw up one wing to patch another.
 
 ## What's proved
@@ -61,8 +64,10 @@ The guests:
   goes from there is only tested.
 - Every booked party checks out once, with one review and one bill, and the purse gets the bills
   less the upkeep. A bill is the offer, a quarter more if all of the party's rooms were suites, and
-  150 kr a guest for each night at the bar, or nothing for a party that's sent to town. Counting
-  those nights, listing the rooms between its first and its last, and the upkeep are only tested.
+  150 kr a guest for each night at the bar, unless it's refunded. Counting the nights at the bar,
+  listing the rooms between its first and its last, and the upkeep are only tested.
+- A party is refunded just when it has had fewer than seven nights, and one that keeps a room all
+  week has had seven. Counting the nights of a party that leaves for town is only tested.
 - A move never makes a party's room cost more than the one that it was booked into.
 
 The commands:

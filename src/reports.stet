@@ -107,6 +107,7 @@ fn news(incident: Incident) -> Text {
     :moved(party, from, to) => "{party.name} has to move from {from} to {to}."
     :sent_to_town(party, from) =>
       "{party.name} has to leave {from}, and is bused to town with a refund."
+    :checked_out_early(party, from) => "{party.name} has to leave {from}, and checks out early."
   }
 }
 

@@ -33,6 +33,13 @@ test "a bad week is reported" {
   expect text.lines().any(line => line.starts_with("A1") and line.ends_with("CLOSED"))
 }
 
+test "a forecast tells of an early checkout" {
+  report = last_week().1
+  leaving = Incident.checked_out_early(report.checkouts[0].visit.party, at("a1"))
+  expect forecast(Log { ..report.log, incidents: [(35, leaving)] })
+    .ends_with("! 8 March: Berg has to leave A1, and checks out early.")
+}
+
 test "the closing words go by the last guests, and not the last room" {
   game = last_week().0
   expect closing(game).contains("An ice hotel in late April!")

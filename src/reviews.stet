@@ -143,7 +143,7 @@ fn is_felt(impression: Impression, visit: Visit, room: Room, log: Log) -> Bool {
   liters = log.drip_liters(visit.room)
   is_cold = log.night_celsius(visit.room) is some(celsius) and celsius < cold_celsius
   match impression {
-    :sent_to_town => visit.was_sent_to_town
+    :sent_to_town => not visit.has_had_every_night()
     :soaked => kind != :glaciologist and liters >= soak_liters
     :family_froze => kind == :family and is_cold
     :moved => not visit.earlier_rooms.is_empty()

@@ -126,6 +126,15 @@ test "nothing makes up for being sent to town" {
   expect verdict(site, [each(Kind.all)], thaw, 70).1 == 1
 }
 
+test "leaving after the seventh night costs no star, though an earlier move does" {
+  var inn = Hotel(drawn(["bNb"])), rng = random.new(1)
+  log = week.run(edit inn, 0, mild)
+  party = Party { number: 1, name: "Berg", kind: :couple, offer: 1 }
+  visit = Visit { party, room: at("a1"), nights: 7, left_for_town: each(false, true) }
+  expect write(visit, log, [], edit rng).stars == 4
+  expect write(Visit { ..visit, earlier_rooms: [at("c1")] }, log, [], edit rng).stars == 3
+}
+
 test "whatever a guest might say of the vent, the lamps, the suite or the bar is so" {
   (vent, lamps, plan) = (each(Vent.all), each(Lamps.all), each("bN", "srN"))
   felt = verdict(set_up(plan, vent, lamps), [each(Kind.all)], each(mild, bitter)).0

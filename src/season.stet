@@ -156,21 +156,21 @@ spec fn is_within_price(checkout: Checkout, room: Spot, site: Building) -> Bool 
   }
 }
 
-// A party only pays for a suite if it had no bedroom, and pays nothing if it was sent to town.
+// A party only pays for a suite if it had no bedroom, and pays nothing for under seven nights.
 spec fn amount_due(visit: Visit, site: Building) -> Int {
   had_bedroom = any spot in visit.earlier_rooms { site.rooms.get(spot)?.kind != :suite }
   room = if had_bedroom { visit.party.offer } else { room_price(visit.party, visit.room, site) }
-  if visit.was_sent_to_town { 0 } else { room + drinks_due(visit) }
+  if visit.nights < 7 { 0 } else { room + drinks_due(visit) }
 }
 
 fn bill(visit: Visit, site: Building) -> Int {
   claim result == amount_due(visit, site)
 
-  // Unless it's sent to town, a party pays at least what it offered.
-  claim if visit.was_sent_to_town { result == 0 }
-  claim if not visit.was_sent_to_town and visit.party.offer >= 0 { result >= visit.party.offer }
+  // Unless it has missed a night, a party pays at least what it offered.
+  claim if visit.nights < 7 { result == 0 }
+  claim if visit.nights >= 7 and visit.party.offer >= 0 { result >= visit.party.offer }
 
-  if visit.was_sent_to_town { return 0 }
+  if not visit.has_had_every_night() { return 0 }
   rooms = visit.earlier_rooms + [visit.room]
   had_only_suites = rooms.all(room => site.rooms.get(room)?.kind == :suite)
   percent = if had_only_suites { suite_percent } else { 100 }

@@ -73,9 +73,11 @@ test "enquiries are numbered from 1, and have different names" (seed: Int, reput
 }
 
 test "six parties who had the same week each find their own words" {
-  var season = Season { ..opened(drawn(["bbb", "hhE", "bbb"])), week: 15, today: 105 }
+  // In week 15 their rooms last until the final morning, and in week 18 they don't.
+  (number, paid) = each((15, 10_000), (18, 0))
+  var season = Season { ..opened(drawn(["bbb", "hhE", "bbb"])), week: number, today: 7 * number }
   for i, room in season.hotel.free_rooms() { season.hotel.check_in(party(i, :stag), room) }
   checkouts = season.run_week().checkouts
-  expect checkouts.all(checkout => checkout.visit.was_sent_to_town)
+  expect checkouts.all(checkout => checkout.visit.left_for_town and checkout.paid == paid)
   expect Set.of(checkouts.map(checkout => checkout.review.comment)).size == 6
 }

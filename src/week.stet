@@ -11,6 +11,7 @@ pub type Incident =
   | condemned(room: Spot, thinnest: Slab)
   | moved(party: Party, from: Spot, to: Spot)
   | sent_to_town(party: Party, from: Spot)
+  | checked_out_early(party: Party, from: Spot)
 
 // What one party went through. `room` is the last that they had.
 pub data Visit {
@@ -20,8 +21,10 @@ pub data Visit {
   nights: Size = 0,
   bar_nights: Size = 0,
   heard_stags: Bool = false,
-  was_sent_to_town: Bool = false,
+  left_for_town: Bool = false,
 }
+
+pub fn Visit.has_had_every_night(self) -> Bool { @nights >= 7 }
 
 pub spec fn Visit.booked_room(self) -> Spot { @earlier_rooms.first() else @room }
 
@@ -50,6 +53,9 @@ pub fn run(edit inn: Hotel, first_day: Int, conditions: Weather, hours: Int = 7 
   claim is_register_of(old inn, result.visits)
   claim has_housed_everyone(inn.building, result.visits)
 
+  // A party that keeps a room all week has seven nights.
+  claim if hours == 7 * 24 { all_have_slept(result.visits, 7) }
+
   var log = Log {
     weather: conditions,
     before: inn.building,
@@ -62,6 +68,7 @@ pub fn run(edit inn: Hotel, first_day: Int, conditions: Weather, hours: Int = 7 
   for clock in 12..12 + hours {
     invariant is_register_of(old inn, log.visits)
     invariant every number, visit in log.visits { is_settled(inn, number, visit) }
+    invariant all_have_slept(log.visits, (clock - 9) / 24)
     invariant reopens_nothing(old inn.building, inn.building)
     invariant if clock == 12 { identical(inn, old inn) } else { has_only_safe_rooms(inn.building) }
 
@@ -81,7 +88,7 @@ pub fn run(edit inn: Hotel, first_day: Int, conditions: Weather, hours: Int = 7 
 
 fn arrivals(inn: Hotel) -> Map<Int, Visit> {
   claim is_register_of(inn, result)
-  claim every number, visit in result { is_settled(inn, number, visit) }
+  claim every number, visit in result { is_settled(inn, number, visit) and visit.nights == 0 }
 
   var visits = Map<Int, Visit>()
   for room, stay in inn.stays {
@@ -113,30 +120,42 @@ pub spec fn is_register_of(inn: Hotel, visits: Map<Int, Visit>) -> Bool {
 
 // Each party is in town, or in a room of its own that's fit to let.
 pub spec fn has_housed_everyone(site: Building, visits: Map<Int, Visit>) -> Bool {
-  (every _, visit in visits {
-    visit.was_sent_to_town or hotel.is_fit_to_let(site, visit.room)
-  })
+  (every _, visit in visits { visit.left_for_town or hotel.is_fit_to_let(site, visit.room) })
     and every a, first in visits {
       every b, second in visits {
-        a == b or first.was_sent_to_town or second.was_sent_to_town or first.room != second.room
+        a == b or first.left_for_town or second.left_for_town or first.room != second.room
       }
     }
 }
 
+// Each party that's still in the hotel has had this many nights.
+pub spec fn all_have_slept(visits: Map<Int, Visit>, nights: Int) -> Bool {
+  every _, visit in visits { visit.left_for_town or visit.nights == nights }
+}
+
 // The visit says where the party is.
 spec fn is_settled(inn: Hotel, number: Int, visit: Visit) -> Bool {
-  visit.was_sent_to_town or inn.stays.get(visit.room)?.party.number == number
+  visit.left_for_town or inn.stays.get(visit.room)?.party.number == number
 }
 
 spec fn has_same_bookings(before: Map<Int, Visit>, later: Map<Int, Visit>) -> Bool {
   every number: Int { booking(later, number) == booking(before, number) }
 }
 
+// Nobody gains or loses a night, or comes back from town.
+spec fn keeps_nights(before: Map<Int, Visit>, later: Map<Int, Visit>) -> Bool {
+  every number, visit in later {
+    before.get(number) is some(was)
+      and visit.nights == was.nights
+      and (visit.left_for_town or not was.left_for_town)
+  }
+}
+
 spec fn has_same_places(before: Map<Int, Visit>, later: Map<Int, Visit>) -> Bool {
   every number: Int {
     booking(later, number) == booking(before, number)
       and later.get(number)?.room == before.get(number)?.room
-      and later.get(number)?.was_sent_to_town == before.get(number)?.was_sent_to_town
+      and later.get(number)?.left_for_town == before.get(number)?.left_for_town
   }
 }
 
@@ -188,6 +207,14 @@ fn body_heat(inn: Hotel, hour: Int) -> Map<Spot, F64> {
 fn Log.note_hour(edit self, inn: Hotel, air: Air, hour: Int) {
   claim has_same_places(old @visits, @visits)
 
+  // A night counts if the party has a room at 8 o'clock.
+  claim every _, stay in inn.stays {
+    if (old @visits).get(stay.party.number) is some(visit) {
+      @visits.get(stay.party.number) is some(later)
+        and later.nights == visit.nights + if hour == 8 { 1 } else { 0 }
+    }
+  }
+
   if weather.is_night(hour) {
     for room, celsius in air { @night_air.get_or_insert(room, []).push(celsius) }
   }
@@ -219,6 +246,7 @@ fn melt_and_rehouse(edit inn: Hotel, air: Air, outdoors: Outdoors, edit log: Log
 
   claim every number, visit in log.visits { is_settled(inn, number, visit) }
   claim has_same_bookings(old log.visits, log.visits)
+  claim keeps_nights(old log.visits, log.visits)
   claim reopens_nothing(old inn.building, inn.building) and has_only_safe_rooms(inn.building)
 
   displaced = inn.alter((edit site) => {
@@ -228,6 +256,7 @@ fn melt_and_rehouse(edit inn: Hotel, air: Air, outdoors: Outdoors, edit log: Log
 
   for at, (from, party) in displaced {
     invariant has_same_bookings(old log.visits, log.visits)
+    invariant keeps_nights(old log.visits, log.visits)
     invariant every number, visit in log.visits {
       is_settled(inn, number, visit)
         or any i in at..displaced.size { displaced[i].1.number == number }
@@ -265,13 +294,16 @@ fn condemn_unsafe_rooms(edit site: Building, edit log: Log) {
 }
 
 fn rehouse(edit inn: Hotel, party: Party, from: Spot, edit log: Log) {
-  claim identical(inn.building, old inn.building)
+  claim identical(inn.building, old inn.building) and keeps_nights(old log.visits, log.visits)
   claim log.visits.get(party.number) is some(visit) and is_settled(inn, party.number, visit)
 
-  // They're only sent to town if no room is free.
-  claim if any spot: Spot { (old inn).is_free(spot) } {
-    log.visits.get(party.number)?.was_sent_to_town
-      == (old log).visits.get(party.number)?.was_sent_to_town
+  // After their seventh night, they just leave. Until then, they only do if no room is free.
+  claim if (old log).visits.get(party.number) is some(visit) {
+    if visit.nights >= 7 {
+      log.visits.get(party.number) == Visit { ..visit, left_for_town: true }
+    } else if any spot: Spot { (old inn).is_free(spot) } {
+      log.visits.get(party.number)?.left_for_town == visit.left_for_town
+    }
   }
 
   // Nobody else is disturbed.
@@ -285,8 +317,14 @@ fn rehouse(edit inn: Hotel, party: Party, from: Spot, edit log: Log) {
   }
 
   edit visit = log.visits.get(party.number) else panic("every guest has a visit")
+  if visit.has_had_every_night() {
+    visit.left_for_town = true
+    log.incidents.push((log.last_day, :checked_out_early(party, from)))
+    return
+  }
+
   room = inn.sturdiest_free_room() else {
-    visit.was_sent_to_town = true
+    visit.left_for_town = true
     log.incidents.push((log.last_day, :sent_to_town(party, from)))
     return
   }

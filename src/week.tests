@@ -8,10 +8,10 @@ fn stags() -> Party {
   Party { number: 1, name: "Berg", kind: :stag, offer: 22_000 }
 }
 
-// The stag party is in A1, and one slab is a day or so from being unsafe.
-fn on_the_brink(plan: Str, slab: Slab) -> Hotel {
+// The stag party is in A1, and one slab is thin. By default it's a day or so from being unsafe.
+fn on_the_brink(plan: Str, slab: Slab, kilograms: Int = 2_150) -> Hotel {
   var site = drawn([plan])
-  melt_to(edit site, slab, 2_150)
+  melt_to(edit site, slab, kilograms)
   var inn = Hotel(site)
   inn.check_in(stags(), at("a1"))
   inn
@@ -46,7 +46,7 @@ test "when the only way out gives way, they go to town" {
   log = run(edit inn, 70, thaw)
   expect log.incidents.map(entry => entry.1)
     == [:condemned(at("b1"), at("b1").roof()), :sent_to_town(stags(), at("a1"))]
-  expect log.visits.get(1)?.was_sent_to_town == true and log.last_day == 77
+  expect log.visits.get(1)?.left_for_town == true and log.last_day == 77
 }
 
 test "the week stops when the last bedroom closes" {
@@ -81,5 +81,21 @@ test "a dim, empty room with the whole harvest is gone by August, in the coldest
       else panic("there are seeds")
     _ = run(edit inn, 7 * week, Weather { celsius: coldest, sky: :overcast })
     week += 1
+  }
+}
+
+test "a party whose room lasts until 8 on its last morning checks out early, and at 7 is bused" {
+  var by_hour = Map<Int, Incident>()
+  for kilograms in 2_000..4_500 by 3 {
+    var inn = on_the_brink("bN", at("a1").roof(), kilograms)
+    log = run(edit inn, 70, thaw)
+    (day, incident) = log.incidents.last() else break
+    last_hour = (11 + log.hours) % 24
+    if day == 77 { by_hour[last_hour] = incident }
+  }
+
+  expect by_hour.get(7) == :sent_to_town(stags(), at("a1"))
+  for hour in 8..12 {
+    expect by_hour.get(hour) == :checked_out_early(stags(), at("a1"))
   }
 }
