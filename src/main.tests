@@ -110,3 +110,24 @@ test "a party that loses its room during its seventh night is refunded" with sce
     expect news.contains("★☆☆☆☆ Rossi, C3: ") and news.contains("Takings 0 kr,")
   })
 }
+
+test "a room that's closed with its vent open melts no more than with it shut" with scenarios {
+  vent = each("open", "shut")
+  scenarios.run(main, autostart: false, () => {
+    opening = "build hall d3\nbuild bed c3 e3\ndoor d3\nvent e3 shut\nnext\n"
+    output = play("{opening}vent c3 {vent}\nclose c3\nbook all\nnext\nbook all\nnext\n")
+    expect output.lines().filter(line => line.contains("liters of ice melted")) == [
+      "1,254 liters of ice melted, 1,254 of them thanks to your guests.",
+      "1,840 liters of ice melted, 1,809 of them thanks to your guests.",
+    ]
+  })
+}
+
+test "undoing a close brings the vent back as it was" with scenarios {
+  scenarios.run(main, autostart: false, () => {
+    opening = "build hall d3\nbuild bed c3 e3\ndoor d3\nnext\n"
+    output = play("{opening}vent c3 open\nclose c3\nundo\nbook all\nnext\n")
+    expect output.contains("\nC3    open   bright     2°      65 ")
+    expect output.contains("\n219 liters of ice melted")
+  })
+}
