@@ -44,6 +44,9 @@ pub type Building {
 }
   claim @ice.harvest == 300_000 and @snow.harvest == 60_000
 
+  // A closed room's vent is shut, however the room came to close.
+  claim every _, room in @rooms { room.is_open or room.vent == :shut }
+
   // A room that has closed stays closed, unless a new one is built in its place.
   claim every method except [build] { reopens_nothing(old self, self) }
 

@@ -82,6 +82,18 @@ test "an open vent helps in a frost, and hurts in a thaw" {
   expect melted(one_room(:night), 90, warm) > melted(one_room(:shut), 90, warm)
 }
 
+test "once a room has closed, how its vent was set makes no difference to the heat" {
+  conditions = each(bitter, thaw)
+  outcomes = [each(Vent.all), Vent.shut].map(vent => {
+    var site = one_room(vent)
+    site.refit(at("a1"), (edit room) => room.is_open = false)
+    air = run_week(edit site, april_day, conditions)
+    (air, site.ice)
+  })
+
+  expect outcomes[0] == outcomes[1]
+}
+
 test "the thinner a shared wall, the more a party warms the room next door" {
   next_door = [4_500, 3_000, 2_000].map(kilograms => {
     var site = drawn(["bb"])

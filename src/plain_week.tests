@@ -1,6 +1,6 @@
 // A plain model of what happens to guests in a week, by the rules in README.md and NOTES.md. It
 // borrows the flow of heat and the search for a way out, and must use nothing from week.stet.
-import ./building { Building }
+import ./building { Building, Room }
 import ./guests { Party }
 import ./heat { Air }
 import ./hotel { Hotel }
@@ -80,7 +80,9 @@ fn Outcome.sing(edit self) {
 
 fn Outcome.inspect(edit self) {
   for spot in @site.open_spots() {
-    if @thinnest_cm(spot) < 20 { @site.refit(spot, (edit room) => room.is_open = false) }
+    if @thinnest_cm(spot) < 20 {
+      @site.refit(spot, (edit room) => room = Room { ..room, is_open: false, vent: :shut })
+    }
   }
 
   leaving = @guests.filter(guest => not guest.is_in_town and not @has_way_out(guest.room))
