@@ -5,7 +5,6 @@
 - **What if a room turns unsafe with guests in it?** They leave that hour, for another safe bedroom or for town.
 - **Which bars may guests use?** Here it's any bar that's safe and has a safe way out, even if they have to go outdoors to reach it.
 - **Should a closed room still count once it has melted away?** Here it shades its neighbors, blocks doors and keeps snow off the shared wall until it's quarried, however little is left of it. The alternative is to clear it when its ice is gone.
-- **What happens to a closed room's vent?** Here it stays as it was left, and can't be seen or changed. The alternative is to shut it when the room closes.
 - **Is snow part of the ice?** Here it has an account of its own, under the same rules. A roof counts as wall.
 - **What is a wing?** Here it's a fixed part of the plot: north, south, east, west or middle.
 - **Which is "the last room"?** Here it's the last bedroom or suite. Halls and bars don't keep the season going.
@@ -20,11 +19,13 @@
 7. Every booked party ends its week in a safe room or in town, with one review and one bill.
 8. A move never makes a party's room cost more than the one that it was booked into.
 9. A party is refunded just when it has had fewer than seven nights. None stays in an unsafe room, or one with no safe way out, to finish its week.
+10. Once a room has closed, how its vent was set makes no further difference to the heat.
 
 ## Other rules
 - Each wall, roof, snowbank and store has one temperature. Water runs off, and never freezes again.
 - A short store goes to the thinnest walls and roofs first.
 - A door lets in outdoor air, unless it's blocked or its room has closed. Then it isn't on the plan either. A blocked door comes back when what's in its way is quarried.
+- A room's vent is shut from the moment that it's closed or condemned. `undo` of a `close` brings it back as it was. For the week in which a room is condemned, the drip report and the reviews go by the vent that I set.
 - Building on an open room changes its kind, for no ice. A hall that becomes a bedroom loses its door.
 - An order that makes a booked room unusable puts its party back on the list.
 - `book all` takes the best offers. Unless you name the room, suites are kept for honeymoons and critics while other rooms are free, and the sturdiest room goes first.

@@ -50,6 +50,7 @@ The ice:
 - Only letting a week go by makes water. No other command, not even `undo`, changes the water or
   the total heat in the ice or the snow.
 - Two rooms share a wall just when they're side by side, and never share a roof.
+- A closed room's vent is shut, whether you closed the room or it was condemned.
 
 The guests:
 - Every party's room is a safe bedroom or suite with a safe way out, after every order and every

@@ -112,11 +112,12 @@ pub fn Building.build(edit self, spot: Spot, kind: Kind) {
   @rooms[spot] = Room { kind }
 }
 
-// Changes an open room's use, door, vent or lamps, or closes it.
+// Changes an open room's use, door, vent or lamps, or closes it, which shuts its vent.
 pub fn Building.refit(edit self, spot: Spot, change: fn(edit Room)) {
   var room = @rooms.get(spot) else fail Refusal { reason: "There's no room at {spot}." }
   if not room.is_open { fail Refusal { reason: "{spot} has closed for good." } }
   change(edit room)
+  if not room.is_open { room.vent = :shut }
   @rooms[spot] = room
 }
 

@@ -30,7 +30,7 @@ test "a bad week is reported" {
   expect text.contains("April: Berg has to leave A1, and is bused to town with a refund.\n")
   expect text.contains("★☆☆☆☆ Berg, A1: ")
   expect text.contains("Takings 0 kr, upkeep 4,000 kr.")
-  expect text.lines().any(line => line.starts_with("A1") and line.ends_with("CLOSED"))
+  expect text.lines().any(line => line.starts_with("A1    night") and line.ends_with("CLOSED"))
 }
 
 test "a forecast tells of an early checkout" {

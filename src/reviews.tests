@@ -135,6 +135,15 @@ test "leaving after the seventh night costs no star, though an earlier move does
   expect write(Visit { ..visit, earlier_rooms: [at("c1")] }, log, [], edit rng).stars == 3
 }
 
+test "the review of a room that was condemned goes by the vent that the player set" {
+  var inn = Hotel(set_up("bN", :open))
+  var log = week.run(edit inn, 0, bitter)
+  log.after.refit(at("a1"), (edit room) => room.is_open = false)
+  party = Party { number: 1, name: "Berg", kind: :film_crew, offer: 1 }
+  visit = Visit { party, room: at("a1"), nights: 7, left_for_town: true }
+  expect impressions(visit, log) == [:froze_in_draft]
+}
+
 test "whatever a guest might say of the vent, the lamps, the suite or the bar is so" {
   (vent, lamps, plan) = (each(Vent.all), each(Lamps.all), each("bN", "srN"))
   felt = verdict(set_up(plan, vent, lamps), [each(Kind.all)], each(mild, bitter)).0
