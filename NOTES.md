@@ -1,13 +1,7 @@
 # Notes
 
 ## Open questions about the spec
-- **What is "unsafe"?** Here it's a wall or a roof under 20 cm. Cold, drips and stale air only cost stars.
-- **What if a room turns unsafe with guests in it?** They leave that hour, for another safe bedroom or for town.
-- **Which bars may guests use?** Here it's any bar that's safe and has a safe way out, even if they have to go outdoors to reach it.
-- **Should a closed room still count once it has melted away?** Here it shades its neighbors, blocks doors and keeps snow off the shared wall until it's quarried, however little is left of it. The alternative is to clear it when its ice is gone.
-- **Is snow part of the ice?** Here it has an account of its own, under the same rules. A roof counts as wall.
-- **What is a wing?** Here it's a fixed part of the plot: north, south, east, west or middle.
-- **Which is "the last room"?** Here it's the last bedroom or suite. Halls and bars don't keep the season going.
+None.
 
 ## Rules that must always hold
 1. Ice melts only after it has warmed to its melting point.
@@ -22,6 +16,13 @@
 10. Once a room has closed, how its vent was set makes no further difference to the heat.
 
 ## Other rules
+- A room is unsafe if a wall or its roof is under 20 cm. Cold, drips and stale air only cost stars.
+- If a room turns unsafe or loses its way out, its guests leave that hour, for another safe bedroom or for town.
+- Guests may use any bar that's safe and has a safe way out, even if they cross open ground to reach it.
+- A closed room shades its neighbors, blocks doors and keeps snow off a shared wall until it's quarried, however little is left of it.
+- Snow has an account of its own, under the same rules as ice. A roof counts as wall.
+- A wing is a fixed part of the plot: north, south, east, west or middle.
+- "The last room" is the last bedroom or suite. Halls and bars don't keep the season going.
 - Each wall, roof, snowbank and store has one temperature. Water runs off, and never freezes again.
 - A short store goes to the thinnest walls and roofs first.
 - A door lets in outdoor air, unless it's blocked or its room has closed. Then it isn't on the plan either. A blocked door comes back when what's in its way is quarried.

@@ -93,6 +93,9 @@ The commands:
 - The weather, and the flow of heat. In generated hotels, a door lets air in just when the floor
   plan shows it.
 - Who hears a stag party, which is compared with the model while rooms give way and parties move.
+- That a party is bused if its room gives way before 8 on its last morning, and checks out early in
+  each hour after that.
+- That a closed room takes up the same heat however its vent had been set.
 - That every season ends, and that care makes it longer.
 - Reading commands, what each order does, offers, what reviews say, and all that's printed.
 
