@@ -96,6 +96,9 @@ pub fn Season.run_week(edit self) -> Report {
     if checkout.visit.party.offer > 0 { (checkout.paid == 0) == (checkout.visit.nights < 7) }
   }
 
+  // So one that keeps a room all week is never refunded.
+  claim week.all_have_slept(result.log.visits, 7)
+
   claim @kronor == old @kronor + result.checkouts.sum(checkout => checkout.paid) - result.upkeep
 
   conditions = weather.of_week(@seed, @week).1
