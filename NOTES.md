@@ -1,7 +1,8 @@
 # Notes
 
 ## Open questions about the spec
-None.
+- May I still `release` after I've closed or quarried the last bedroom, but before `next`? For now yes, at half price: the ticket lists no refusal for it, and the same orders the other way around cost half too.
+- Should "Rooms promised:" wrap? With five weeks or more it's wider than the 80 columns that the briefing otherwise fits in. For now it's one line, as the ticket says.
 
 ## Rules that must always hold
 1. Ice melts only after it has warmed to its melting point.
@@ -14,6 +15,10 @@ None.
 8. A move never makes a party's room cost more than the one that it was booked into.
 9. A party is refunded just when it has had fewer than seven nights. None stays in an unsafe room, or one with no safe way out, to finish its week.
 10. Once a room has closed, how its vent was set makes no further difference to the heat.
+11. By the season's end, every promise that I didn't undo has been settled exactly once, at the price that it was made for: kept, or broken and paid for. Closing or quarrying rooms never escapes damages.
+12. No promise puts a guest in a room that's unsafe, has no safe way out or is already let.
+13. The purse changes only when a week ends.
+14. With no promises, the agency makes no difference to a season, but for the line that announces it.
 
 ## Other rules
 - A room is unsafe if a wall or its roof is under 20 cm. Cold, drips and stale air only cost stars.
@@ -29,7 +34,7 @@ None.
 - A room's vent is shut from the moment that it's closed or condemned. `undo` of a `close` brings it back as it was. For the week in which a room is condemned, the drip report and the reviews go by the vent that I set.
 - Building on an open room changes its kind, for no ice. A hall that becomes a bedroom loses its door.
 - An order that makes a booked room unusable puts its party back on the list.
-- `book all` takes the best offers. Unless you name the room, suites are kept for honeymoons and critics while other rooms are free, and the sturdiest room goes first.
+- `book all` takes the tours and then the others, each by best offer and then by number. Unless you name the room, suites are kept for honeymoons and critics while other rooms are free, and the sturdiest room goes first.
 - Guests are out from 10 to 16 o'clock, and spread over the usable bars from 16 to 20. They pay for a night at the bar if one is usable at 18.
 - A party that has to leave its room before it has had seven nights gets the sturdiest free one.
 - A party that's moved reviews its last room, as if it had been there all week, and takes a star off for the move.
@@ -38,5 +43,10 @@ None.
 - A night counts if the party still has a room at 8 o'clock.
 - A stag party is heard by whoever is next door in any hour from 20 to 8 o'clock, through a wall under 40 cm.
 - A critic's review counts as four.
+- `agency`, `promise` and `release` give the first refusal that applies: a malformed line or ROOMS under 1, a hotel that isn't open, a week that the agency doesn't deal in, and then too few rooms or promises. A number that doesn't fit in 64 bits is malformed.
+- A released promise no longer counts toward its week's total, so that room can be promised again, at today's price.
+- Tours join the end of the enquiries in the order promised, and each is named for its number there. One that's never booked writes no review.
+- The weekly "Promises:" line, and the forecast's, count that week's tours and releases. Promises that the season's end breaks are only in the closing's line.
+- If I give up the last bedroom myself, that week has no report, so its tours and releases are only in the closing's line too.
 - The weather depends on the seed alone. A week is within 2°C of its forecast, and its sky may differ.
 - The end of input ends the game, as `quit` does. Nothing is saved.
