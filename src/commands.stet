@@ -3,7 +3,7 @@ import ./building { Kind, Lamps, Refusal, Thickness, Vent }
 import ./orders { Order }
 import ./plot { Side, Spot }
 
-pub type Command = order(Order) | next | forecast | undo | plan | help | quit
+pub type Command = order(Order) | next | forecast | agency | undo | plan | help | quit
 
 const default_snow_cm = 30
 
@@ -19,6 +19,7 @@ table Verb | usage: Str                    | meaning: Str {
   patch    | "patch PLACES [CM]"           | "ice from the store, up to 45 cm or CM"
   close    | "close PLACES"                | "give rooms up for good, but leave them as shade"
   quarry   | "quarry PLACES"               | "give rooms up, and saw them into the store"
+  agency   | "agency"                      | "what the tour agency pays for spring rooms"
   next     | "next"                        | "open the hotel, or let the week go by"
   forecast | "forecast"                    | "this week's drip report, if the forecast holds"
   undo     | "undo"                        | "take back an order from this week"
@@ -72,6 +73,7 @@ fn parse_arguments(verb: Verb, words: [Str]) -> Command? {
       :order(:lamps(try parse_places(all_but_last(words)), try Lamps.from_name(lamps)))
     (:close, _) => :order(:close(try parse_places(words)))
     (:quarry, _) => :order(:quarry(try parse_places(words)))
+    (:agency, []) => :agency
     (:next, []) => :next
     (:forecast, []) => :forecast
     (:undo, []) => :undo

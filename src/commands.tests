@@ -35,6 +35,7 @@ test "a command that's partly wrong is refused whole" {
       "book c2",
       "book 1 x",
       "next 3",
+      "agency 10",
       "book 99999999999999999999",
     )
   ) fails Refusal { .. }

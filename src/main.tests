@@ -131,3 +131,19 @@ test "undoing a close brings the vent back as it was" with scenarios {
     expect output.contains("\n219 liters of ice melted")
   })
 }
+
+test "the agency is announced once, when the hotel opens, and lists its prices" with scenarios {
+  scenarios.run(main, autostart: false, () => {
+    (first, some(second)) = play("sample\nnext\nagency\nplan\nnext\nagency\n").cut_text("══ Week 2")
+      else panic("there's a second week")
+    expect first.contains("""
+      Then next.
+      A tour agency wants rooms for the spring. Type agency.
+
+      Week 10, from 5 April: 54,000 kr a room.
+      Week 11, from 12 April: 90,000 kr a room.
+      """)
+    expect first.count("A tour agency") == 1 and not second.contains("A tour agency")
+    expect second.ends_with("\nWeek 18, from 31 May: 480,000 kr a room.\n\n")
+  })
+}

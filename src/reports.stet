@@ -1,5 +1,6 @@
 // What the player reads: the briefing before a week, and the news and the drip report after it.
 import unicode
+import ./agency { Quote }
 import ./building { Material }
 import ./floor_plan
 import ./plot { Side, Slab, Spot }
@@ -18,7 +19,7 @@ pub fn briefing(game: Season) -> Text {
   }
 
   """
-    {heading("Week {game.week + 1}, from {date(game.today)}")}
+    {heading("Week {game.week_number()}, from {date(game.today)}")}
     {plan}
     {floor_plan.legend}
 
@@ -56,6 +57,14 @@ fn enquiries(game: Season) -> Text {
   }
 
   unicode.format_table(rows, [:right, :left, :left, :right, :right, :right]).trim_end()
+}
+
+pub fn price_list(quotes: [Quote]) -> Text {
+  lines = quotes.map(quote => {
+    "Week {quote.week}, from {date(7 * (quote.week - 1))}: {kronor(quote.price)} a room."
+  })
+
+  lines.join("\n")
 }
 
 pub fn of_week(report: Report) -> Text {

@@ -35,6 +35,13 @@ pub data Report { log: Log, checkouts: List<Checkout>, upkeep: Int, guest_liters
 
 pub fn Season.new(seed: Int) -> Season { Season { seed, hotel: Hotel(Building()) } }
 
+// This week, as the headings number it.
+pub fn Season.week_number(self) -> Int { @week + 1 }
+
+pub fn Season.refuse_until_open(self) {
+  if @phase == :building { fail Refusal { reason: "Open the hotel first." } }
+}
+
 pub fn Season.forecast(self) -> Weather { weather.of_week(@seed, @week).0 }
 
 // Each week has a stream for its weather and one for its guests, so that nothing the player does

@@ -1,4 +1,5 @@
 // The conversation with the player: a line comes in, and a reply goes out.
+import ./agency
 import ./building { Building, Refusal, reopens_nothing }
 import ./commands { Command }
 import ./orders { Order }
@@ -76,7 +77,7 @@ pub fn Session.respond(edit self, line: Str) -> Text? {
 
 fn Session.obey(edit self, command: Command) -> Text {
   claim if fails { identical(self, old self) }
-  claim if command is :forecast | :plan | :help { identical(self, old self) }
+  claim if command is :forecast | :agency | :plan | :help { identical(self, old self) }
 
   // Only `next` lets time pass, and not when it just opens the hotel.
   claim command is :next or orders.takes_no_time(old @game, @game)
@@ -110,6 +111,10 @@ fn Session.obey(edit self, command: Command) -> Text {
 
       reports.forecast(@game.preview())
     }
+    :agency => {
+      @game.refuse_until_open()
+      reports.price_list(agency.quotes(@game.week_number()))
+    }
     :undo => {
       @game = @earlier.pop() else fail Refusal { reason: "There's no order to take back." }
       "{reports.briefing(@game)}\n\nYour last order is taken back."
@@ -136,7 +141,7 @@ fn Session.advance(edit self) -> Text {
   if @game.phase == :building {
     @game.open()
     @earlier.clear()
-    return "{reports.briefing(@game)}\n\n{prompt}"
+    return "{reports.briefing(@game)}\n\n{prompt}\n{invitation}"
   }
 
   report = @game.run_week()
@@ -147,3 +152,4 @@ fn Session.advance(edit self) -> Text {
 }
 
 const prompt = "Now: book, vent, lamps, patch, snow, close, quarry or forecast. Then next."
+const invitation = "A tour agency wants rooms for the spring. Type agency."

@@ -24,6 +24,7 @@ test "a refused command of any kind keeps the orders that undo can take back" {
     ("next", "You can't open without"),
     ("forecast", "There's no bedroom."),
     ("vent a1 open", "There's no open room there."),
+    ("agency", "Open the hotel first."),
     ("melt", "That isn't a command."),
   )
   expect session.respond(line) is some(text) and text.starts_with(reply)
@@ -35,7 +36,7 @@ test "a refused command of any kind keeps the orders that undo can take back" {
 test "plan shows the briefing again" {
   var session = after(["sample"])
   briefing = session.respond("next")
-  expect session.respond("plan") is some(plan) and briefing == "{plan}\n\n{prompt}"
+  expect session.respond("plan") is some(plan) and briefing == "{plan}\n\n{prompt}\n{invitation}"
 }
 
 test "undo can't turn back time" {
