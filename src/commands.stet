@@ -1,4 +1,5 @@
 // Reads what the player types.
+import ./agency { Rooms }
 import ./building { Kind, Lamps, Refusal, Thickness, Vent }
 import ./orders { Order }
 import ./plot { Side, Spot }
@@ -20,6 +21,7 @@ table Verb | usage: Str                    | meaning: Str {
   close    | "close PLACES"                | "give rooms up for good, but leave them as shade"
   quarry   | "quarry PLACES"               | "give rooms up, and saw them into the store"
   agency   | "agency"                      | "what the tour agency pays for spring rooms"
+  promise  | "promise WEEK ROOMS"          | "sell rooms ahead; pay their price if you fail"
   next     | "next"                        | "open the hotel, or let the week go by"
   forecast | "forecast"                    | "this week's drip report, if the forecast holds"
   undo     | "undo"                        | "take back an order from this week"
@@ -74,6 +76,7 @@ fn parse_arguments(verb: Verb, words: [Str]) -> Command? {
     (:close, _) => :order(:close(try parse_places(words)))
     (:quarry, _) => :order(:quarry(try parse_places(words)))
     (:agency, []) => :agency
+    (:promise, [week, rooms]) => :order(:promise(try week.to_int(), try parse_rooms(rooms)))
     (:next, []) => :next
     (:forecast, []) => :forecast
     (:undo, []) => :undo
@@ -107,6 +110,8 @@ fn parse_layer(words: [Str], default_cm: Thickness) -> (List<Spot>, Thickness)? 
     else fail Refusal { reason: "A thickness is from 1 to {building.max_cm} cm." }
   (try parse_places(all_but_last(words)), cm)
 }
+
+fn parse_rooms(word: Str) -> Rooms? { Rooms.of(try word.to_int()) }
 
 fn parse_numbers(words: [Str]) -> List<Int>? {
   numbers = words.filter_map(word => word.to_int())

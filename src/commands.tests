@@ -14,6 +14,7 @@ test "commands, in any case and with any spacing" {
   expect parse("book 2 3") == :order(:book_anywhere([2, 3]))
   expect parse("book all") == :order(:book_all)
   expect parse("cancel 2") == :order(:cancel([2]))
+  expect parse("promise 13 2") == :order(:promise(13, 2))
   expect parse("close a1") == :order(:close([at("a1")]))
   expect parse("quarry a1") == :order(:quarry([at("a1")]))
 }
@@ -36,6 +37,11 @@ test "a command that's partly wrong is refused whole" {
       "book 1 x",
       "next 3",
       "agency 10",
+      "promise 10",
+      "promise 10 0",
+      "promise 10 -1",
+      "promise may 1",
+      "promise 10 1 1",
       "book 99999999999999999999",
     )
   ) fails Refusal { .. }

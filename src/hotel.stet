@@ -49,6 +49,11 @@ pub fn Hotel.free_rooms(self) -> List<Spot> {
   })
 }
 
+// Counts the rooms that are fit to let, booked or not.
+pub fn Hotel.rooms_to_let(self) -> Size {
+  plot.all_spots().count(spot => bedroom_way_out(@building, spot) is not none)
+}
+
 pub fn Hotel.sturdiest_free_room(self) -> Spot? {
   claim if result is some(spot) {
     @is_free(spot)

@@ -1,4 +1,5 @@
 // What the player can have done, between one week and the next.
+import ./agency { Rooms }
 import ./building {
   Building, Kind, Lamps, Refusal, Room, Thickness, Vent, is_unheated, reopens_nothing,
 }
@@ -22,11 +23,12 @@ pub type Order =
   | book_anywhere(List<Int>)
   | book_all
   | cancel(List<Int>)
+  | promise(week: Int, Rooms)
 
 // No water is made, no ice comes nearer to melting, and the date and the score stand still.
 pub spec fn takes_no_time(before: Season, later: Season) -> Bool {
   is_unheated(before.hotel.building, later.hotel.building)
-    and identical(later, Season { ..before, hotel: later.hotel })
+    and identical(later, Season { ..before, hotel: later.hotel, ledger: later.ledger })
 }
 
 // A party keeps its room while that's fit to let, unless it's one of those that are named.
@@ -90,6 +92,7 @@ fn apply(edit game: Season, order: Order) -> Text {
       numbers.map(number => book_anywhere(edit game, enquiry(game, number))).join("\n")
     :book_all => book_best_offers(edit game)
     :cancel(numbers) => numbers.map(number => cancel(edit game, enquiry(game, number))).join("\n")
+    :promise(week, rooms) => promise(edit game, week, rooms)
   }
 }
 
@@ -256,4 +259,10 @@ fn cancel(edit game: Season, party: Party) -> Text {
   room = game.hotel.room_of(party.number) else refuse("{party.name} has no booking.")
   game.hotel.check_out(room)
   "{room} is free again."
+}
+
+fn promise(edit game: Season, week: Int, rooms: Rooms) -> Text {
+  game.refuse_until_open()
+  price = game.ledger.promise(week, rooms, game.week_number(), game.hotel.rooms_to_let())
+  "Promised {rooms} for week {week}, at {price.with_commas()} kr a room."
 }

@@ -1,6 +1,6 @@
 // What the player reads: the briefing before a week, and the news and the drip report after it.
 import unicode
-import ./agency { Quote }
+import ./agency { Ledger, Quote }
 import ./building { Material }
 import ./floor_plan
 import ./plot { Side, Slab, Spot }
@@ -25,7 +25,7 @@ pub fn briefing(game: Season) -> Text {
 
     {stores}
     Purse {kronor(game.kronor)}. Reputation {stars(game.reputation)}. Forecast: {describe(game.forecast())}.
-
+    {rooms_promised(game.ledger)}
     {enquiries(game)}
     """
 }
@@ -39,6 +39,12 @@ fn account(name: Str, stock: Stock) -> Text {
   built = stock.built_kilograms().with_commas()
   stored = stock.store.kilograms.with_commas()
   "{name}: {built} wall + {stored} store + {stock.water.with_commas()} water = {stock.harvest.with_commas()} kg"
+}
+
+// Returns a whole line, or nothing.
+fn rooms_promised(ledger: Ledger) -> Text {
+  weeks = ledger.weeks_promised().map(number => "{ledger.rooms_promised(number)} for week {number}")
+  if weeks.is_empty() { "" } else { "Rooms promised: {weeks.join(", ")}.\n" }
 }
 
 fn enquiries(game: Season) -> Text {

@@ -1,5 +1,6 @@
 // One game: the hotel, this week's enquiries, and the score so far.
 import random { Rng }
+import ./agency { Ledger }
 import ./building { Building, Refusal }
 import ./guests { Party, Reputation }
 import ./hotel { Hotel }
@@ -20,6 +21,7 @@ pub data Season {
   phase: Phase = :building,
   week: Int = 0,
   enquiries: List<Party> = [],
+  ledger: Ledger = Ledger(),
   kronor: Int = 0,
   reputation: Reputation = 30,
   guest_nights: Int = 0,

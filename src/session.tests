@@ -285,3 +285,48 @@ test "a door that has been walled in makes no difference to the week" {
   walled_in = after(["build hall d3", "door d3 north"] + rest).game.hotel.building
   expect walled_in.ice == after(rest).game.hotel.building.ice
 }
+
+// Types each line, and expects its reply.
+fn converse(edit session: Session, turns: [(Str, Str)]) {
+  for (line, reply) in turns { expect session.respond(line) == reply }
+}
+
+fn reply_to(edit session: Session, line: Str) -> Text {
+  session.respond(line) else panic("the line isn't blank")
+}
+
+const wrong_week = "The agency only deals in later weeks, from 10 to 18."
+const too_few_rooms = "You have too few rooms for that."
+
+fn bed_and_suite(seed: Int = 7) -> Session {
+  after(["build hall d3", "build bed c3", "build suite e3", "door d3", "next"], seed)
+}
+
+test "a week's promises are limited to the rooms that are fit to let, booked or not" {
+  var session = after(["build hall d3", "build bed c3 e3", "door d3", "build bed a1"])
+  expect session.respond("promise 9 1") == "Open the hotel first."
+  expect reply_to(edit session, "promise 9 0").starts_with("Try: promise WEEK ROOMS ")
+  for line in ["next", "book 1 c3"] { _ = session.respond(line) }
+  converse(edit session, [
+    ("promise 9 1", wrong_week),
+    ("promise 19 9", wrong_week),
+    ("promise -9223372036854775808 1", wrong_week),
+    ("promise 13 3", too_few_rooms),
+    ("promise 13 2", "Promised 2 for week 13, at 180,000 kr a room."),
+    ("promise 13 1", too_few_rooms),
+    ("promise 13 9223372036854775807", too_few_rooms),
+    ("promise 10 1", "Promised 1 for week 10, at 54,000 kr a room."),
+    ("close e3", "Closed E3 for good."),
+    ("promise 10 1", too_few_rooms),
+    ("promise 13 1", too_few_rooms),
+  ])
+  expect reply_to(edit session, "plan")
+    .contains("-7°C.\nRooms promised: 1 for week 10, 2 for week 13.\n\n#")
+}
+
+test "undo takes a promise back" {
+  var session = bed_and_suite()
+  _ = session.respond("promise 13 2")
+  expect reply_to(edit session, "undo").contains("-7°C.\n\n#")
+  expect session == bed_and_suite()
+}
