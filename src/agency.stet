@@ -1,5 +1,6 @@
 // The tour agency, which buys spring rooms ahead. Its weeks count from 1, as the headings do.
 import ./building { Refusal }
+import ./guests { Party }
 
 const first_week = 10
 const last_week = 18
@@ -31,8 +32,14 @@ pub fn quotes(this_week: Int) -> List<Quote> {
   listed
 }
 
+pub type Stage =
+  | ahead                 // Its week is still to come.
+  | touring(number: Int)  // Its family has this number among this week's enquiries.
+
 // One room for one week, at the price of the day on which it was promised.
-pub data Promise { week: Int, price: Int }
+pub data Promise { week: Int, price: Int, stage: Stage = :ahead }
+
+fn Promise.awaits(self, week: Int) -> Bool { @stage == :ahead and @week == week }
 
 // All of the season's promises, in the order in which they were made.
 pub type Ledger { pub readonly promises: List<Promise> }
@@ -40,12 +47,13 @@ pub type Ledger { pub readonly promises: List<Promise> }
 pub fn Ledger.new() -> Ledger { Ledger { promises: [] } }
 
 pub fn Ledger.rooms_promised(self, week: Int) -> Int {
-  @promises.count(promise => promise.week == week)
+  @promises.count(promise => promise.awaits(week))
 }
 
 // Returns the later weeks for which rooms are promised, in order.
 pub fn Ledger.weeks_promised(self) -> List<Int> {
-  var weeks = @promises.map(promise => promise.week).sorted()
+  var weeks =
+    @promises.filter(promise => promise.stage == :ahead).map(promise => promise.week).sorted()
   weeks.dedup()
   weeks
 }
@@ -66,4 +74,18 @@ pub fn Ledger.promise(
   price = room_price(week, this_week)
   @promises.grow_by(rooms, Promise { week, price })
   price
+}
+
+// Adds a family to the enquiries for each room that's promised for the week that begins.
+pub fn Ledger.send_tours(edit self, week: Int, edit enquiries: List<Party>) {
+  for edit promise in @promises {
+    if not promise.awaits(week) { continue }
+    number = enquiries.size + 1
+    enquiries.push(Party { number, name: "Tour {number}", kind: :family, offer: promise.price })
+    promise.stage = :touring(number)
+  }
+}
+
+pub fn Ledger.is_tour(self, party: Party) -> Bool {
+  @promises.any(promise => promise.stage == :touring(party.number))
 }

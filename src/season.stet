@@ -66,6 +66,7 @@ pub fn Season.open(edit self) {
 fn Season.take_enquiries(edit self) {
   var rng = @guest_rng()
   @enquiries = guests.enquiries(@week, @reputation, edit rng)
+  @ledger.send_tours(@week_number(), edit @enquiries)
 }
 
 // Returns what this week would bring if the forecast were exact.

@@ -330,3 +330,36 @@ test "undo takes a promise back" {
   expect reply_to(edit session, "undo").contains("-7°C.\n\n#")
   expect session == bed_and_suite()
 }
+
+// Keeps the hotel patched and empty until that week begins.
+fn wait_for_week(edit session: Session, number: Int, patch: Str = "patch all 60") {
+  while session.game.week_number() < number {
+    for line in [patch, "next"] { _ = session.respond(line) }
+  }
+}
+
+test "tours join the enquiries at their own prices, and book all takes them first" {
+  var session = bed_and_suite()
+  for number in [8, 9] {
+    wait_for_week(edit session, number)
+    _ = session.respond("promise 10 1")
+  }
+
+  _ = session.respond("promise 11 1")
+  wait_for_week(edit session, 10)
+  plan = reply_to(edit session, "plan")
+  expect plan.contains("\nRooms promised: 1 for week 11.\n")
+  expect plan.lines().last_items(3) == [
+    " 8  Okafor   family         4  1450 W  42,300 kr  not to freeze  -",
+    " 9  Tour 9   family         4  1450 W  12,000 kr  not to freeze  -",
+    "10  Tour 10  family         4  1450 W   6,000 kr  not to freeze  -",
+  ]
+  converse(edit session, [
+    ("promise 10 1", wrong_week),
+    ("book all", "Tour 9 (family) is booked into C3.\nTour 10 (family) is booked into E3."),
+    ("book 10 c3", "C3 is already let to Tour 9."),
+    ("cancel 10", "E3 is free again."),
+    ("close d3", "Closed D3 for good.\nTour 9 can't stay in C3 now, so that booking is off."),
+    ("book 10 e3", "E3 has no safe way out, so nobody may sleep there."),
+  ])
+}
