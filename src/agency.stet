@@ -1,6 +1,7 @@
 // The tour agency, which buys spring rooms ahead. Its weeks count from 1, as the headings do.
 import ./building { Refusal }
 import ./guests { Party }
+import ./week { Visit }
 
 const first_week = 10
 const last_week = 18
@@ -35,11 +36,27 @@ pub fn quotes(this_week: Int) -> List<Quote> {
 pub type Stage =
   | ahead                 // Its week is still to come.
   | touring(number: Int)  // Its family has this number among this week's enquiries.
+  | kept
+  | broken
 
 // One room for one week, at the price of the day on which it was promised.
 pub data Promise { week: Int, price: Int, stage: Stage = :ahead }
 
 fn Promise.awaits(self, week: Int) -> Bool { @stage == :ahead and @week == week }
+
+// How some promises were settled.
+pub data Tally { kept: Int = 0, broken: Int = 0, damages: Int = 0 }
+
+fn Tally.add(edit self, promise: Promise) {
+  match promise.stage {
+    :ahead | :touring(_) => {}
+    :kept => @kept += 1
+    :broken => {
+      @broken += 1
+      @damages += promise.price
+    }
+  }
+}
 
 // All of the season's promises, in the order in which they were made.
 pub type Ledger { pub readonly promises: List<Promise> }
@@ -88,4 +105,20 @@ pub fn Ledger.send_tours(edit self, week: Int, edit enquiries: List<Party>) {
 
 pub fn Ledger.is_tour(self, party: Party) -> Bool {
   @promises.any(promise => promise.stage == :touring(party.number))
+}
+
+// Settles the promises of the week that had these visits.
+pub fn Ledger.settle_week(edit self, visits: Map<Int, Visit>) -> Tally {
+  var tally = Tally {}
+  for edit promise in @promises {
+    promise.stage = match promise.stage {
+      :touring(number) if visits.get(number) is some(visit) and visit.has_had_every_night() => :kept
+      :touring(_) => :broken
+      :ahead | :kept | :broken => continue
+    }
+
+    tally.add(promise)
+  }
+
+  tally
 }

@@ -1,6 +1,6 @@
 // What the player reads: the briefing before a week, and the news and the drip report after it.
 import unicode
-import ./agency { Ledger, Quote }
+import ./agency { Ledger, Quote, Tally }
 import ./building { Material }
 import ./floor_plan
 import ./plot { Side, Slab, Spot }
@@ -87,7 +87,7 @@ pub fn of_week(report: Report) -> Text {
     DRIP REPORT, with the centimeters left in each roof and wall
     {drip_table(log)}
     {melted.with_commas()} liters of ice melted, {report.guest_liters.with_commas()} of them thanks to your guests.
-    Takings {kronor(takings)}, upkeep {kronor(report.upkeep)}.
+    Takings {kronor(takings)}, upkeep {kronor(report.upkeep)}.{promises_line(report.promises)}
     """)
   parts.join("\n\n")
 }
@@ -104,6 +104,12 @@ pub fn forecast(log: Log) -> Text {
     {drip_table(log)}
     {trouble}
     """
+}
+
+// Returns a line to put after another, or nothing if no promise was settled.
+fn promises_line(tally: Tally) -> Text {
+  if tally.kept + tally.broken == 0 { return "" }
+  "\nPromises: {tally.kept} kept, {tally.broken} broken, {kronor(tally.damages)} in damages."
 }
 
 fn comment(checkout: Checkout) -> Text {

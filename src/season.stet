@@ -1,6 +1,6 @@
 // One game: the hotel, this week's enquiries, and the score so far.
 import random { Rng }
-import ./agency { Ledger }
+import ./agency { Ledger, Tally }
 import ./building { Building, Refusal }
 import ./guests { Party, Reputation }
 import ./hotel { Hotel }
@@ -33,7 +33,13 @@ pub data Season {
 pub data Checkout { visit: Visit, review: Review, paid: Int }
 
 // `guest_liters` is how much less would have melted with the beds empty.
-pub data Report { log: Log, checkouts: List<Checkout>, upkeep: Int, guest_liters: Int }
+pub data Report {
+  log: Log,
+  checkouts: List<Checkout>,
+  upkeep: Int,
+  promises: Tally,
+  guest_liters: Int,
+}
 
 pub fn Season.new(seed: Int) -> Season { Season { seed, hotel: Hotel(Building()) } }
 
@@ -109,7 +115,11 @@ pub fn Season.run_week(edit self) -> Report {
   // So one that keeps a room all week is never refunded.
   claim week.all_have_slept(result.log.visits, 7)
 
-  claim @kronor == old @kronor + result.checkouts.sum(checkout => checkout.paid) - result.upkeep
+  claim @kronor
+    == old @kronor
+      + result.checkouts.sum(checkout => checkout.paid)
+      - result.upkeep
+      - result.promises.damages
 
   conditions = weather.of_week(@seed, @week).1
   var empty = Hotel(@hotel.building)
@@ -121,8 +131,9 @@ pub fn Season.run_week(edit self) -> Report {
 
   checkouts = @checkouts(log)
   upkeep = if log.last_day > @today { log.before.open_spots().size * upkeep_per_room } else { 0 }
+  promises = @ledger.settle_week(log.visits)
 
-  @kronor += checkouts.sum(checkout => checkout.paid) - upkeep
+  @kronor += checkouts.sum(checkout => checkout.paid) - upkeep - promises.damages
   @reputation = reputation_after(@reputation, checkouts)
   @guest_nights += checkouts.sum(
     checkout => checkout.visit.nights * checkout.visit.party.kind.people
@@ -132,7 +143,7 @@ pub fn Season.run_week(edit self) -> Report {
   @today = log.last_day
   @week += 1
   if week.has_open_bedroom(@hotel.building) { @take_enquiries() } else { @phase = :over }
-  Report { log, checkouts, upkeep, guest_liters }
+  Report { log, checkouts, upkeep, promises, guest_liters }
 }
 
 fn Season.checkouts(self, log: Log) -> List<Checkout> {

@@ -363,3 +363,51 @@ test "tours join the enquiries at their own prices, and book all takes them firs
     ("book 10 e3", "E3 has no safe way out, so nobody may sleep there."),
   ])
 }
+
+test "a tour pays and reviews like any family, and keeps its promise" {
+  var session = bed_and_suite()
+  for number in [8, 9] {
+    wait_for_week(edit session, number)
+    _ = session.respond("promise 10 1")
+  }
+
+  wait_for_week(edit session, 10)
+  for line in ["patch all 60", "book all"] { _ = session.respond(line) }
+  news = reply_to(edit session, "next")
+  expect news.contains("\n★★☆☆☆ Tour 10, E3: \"Every room has running water.\"\n")
+  expect news.contains(
+    "\nTakings 19,500 kr, upkeep 6,000 kr.\nPromises: 2 kept, 0 broken, 0 kr in damages.\n\n"
+  )
+  expect not reply_to(edit session, "next").contains("Promises:")
+}
+
+// It's week 10, and two tours have come for the one room that's left.
+fn overbooked() -> Session {
+  var session = bed_and_suite(3)
+  _ = session.respond("promise 10 2")
+  wait_for_week(edit session, 10)
+  for line in ["close c3", "patch all 60"] { _ = session.respond(line) }
+  session
+}
+
+test "a tour that's never booked costs its price, and writes no review" {
+  var session = overbooked()
+  purse = session.game.kronor
+  expect session.respond("book all") == "Tour 7 (family) is booked into E3."
+  news = reply_to(edit session, "next")
+  expect news.contains(
+    "\nTakings 67,500 kr, upkeep 4,000 kr.\nPromises: 1 kept, 1 broken, 54,000 kr in damages.\n"
+  )
+  expect not news.contains("Tour 8") and session.game.kronor == purse + 67_500 - 4_000 - 54_000
+}
+
+test "a tour that checks out early has had its seven nights" {
+  var session = after(["build hall d3", "build bed c3 e3", "door d3", "next", "promise 11 1"], 6)
+  wait_for_week(edit session, 11, "patch all 45")
+  for line in ["patch d3 e3 60", "book 9 c3"] { _ = session.respond(line) }
+  news = reply_to(edit session, "next")
+  expect news.contains("! 19 April: Tour 9 has to leave C3, and checks out early.\n")
+  expect news.contains(
+    "\nTakings 90,000 kr, upkeep 6,000 kr.\nPromises: 1 kept, 0 broken, 0 kr in damages.\n"
+  )
+}
