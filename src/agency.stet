@@ -44,6 +44,10 @@ pub data Promise { week: Int, price: Int, stage: Stage = :ahead }
 
 fn Promise.awaits(self, week: Int) -> Bool { @stage == :ahead and @week == week }
 
+spec fn damages_due(promise: Promise) -> Int {
+  if promise.stage == :broken { promise.price } else { 0 }
+}
+
 // How some promises were settled.
 pub data Tally { kept: Int = 0, broken: Int = 0, damages: Int = 0 }
 
@@ -62,6 +66,9 @@ fn Tally.add(edit self, promise: Promise) {
 pub type Ledger { pub readonly promises: List<Promise> }
 
 pub fn Ledger.new() -> Ledger { Ledger { promises: [] } }
+
+// What the promises that have been settled have cost.
+pub spec fn Ledger.damages(self) -> Int { @promises.sum(promise => damages_due(promise)) }
 
 pub fn Ledger.rooms_promised(self, week: Int) -> Int {
   @promises.count(promise => promise.awaits(week))
@@ -120,5 +127,23 @@ pub fn Ledger.settle_week(edit self, visits: Map<Int, Visit>) -> Tally {
     tally.add(promise)
   }
 
+  tally
+}
+
+// Breaks the promises for later weeks, when the season ends. Returns the damages.
+pub fn Ledger.break_the_rest(edit self) -> Int {
+  var damages = 0
+  for edit promise in @promises {
+    if promise.stage != :ahead { continue }
+    promise.stage = :broken
+    damages += promise.price
+  }
+
+  damages
+}
+
+pub fn Ledger.season_tally(self) -> Tally {
+  var tally = Tally {}
+  for promise in @promises { tally.add(promise) }
   tally
 }

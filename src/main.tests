@@ -13,6 +13,7 @@ test "a season runs until the last room closes, and a seed repeats it" with scen
     output = play(input)
     expect output.count("The last room closed") == 1 and output.ends_with("--seed 7\n\n")
     expect output.contains("GUEST BOOK") and output.contains("DRIP REPORT")
+    expect not output.contains("Promises:") and not output.contains("Rooms promised")
     expect play(input) == output
   })
 }

@@ -199,11 +199,12 @@ pub fn closing(game: Season) -> Text {
     "Nobody ever slept in it. It was more of a sculpture."
   }
 
+  promises = promises_line(game.ledger.season_tally())
   """
     {heading("The last room closed on {date(game.today)}")}
     {floor_plan.draw(game.hotel, false)}
     {last_night}
-    {game.guest_nights.with_commas()} guest nights melted {game.guest_liters.with_commas()} liters of your hotel.
+    {game.guest_nights.with_commas()} guest nights melted {game.guest_liters.with_commas()} liters of your hotel.{promises}
     You leave with {kronor(game.kronor)} and {stars(game.reputation)}.
     {account("Ice", game.hotel.building.ice)}
     The river will have it all back by midsummer.

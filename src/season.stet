@@ -75,6 +75,11 @@ fn Season.take_enquiries(edit self) {
   @ledger.send_tours(@week_number(), edit @enquiries)
 }
 
+fn Season.end(edit self) {
+  @phase = :over
+  @kronor -= @ledger.break_the_rest()
+}
+
 // Returns what this week would bring if the forecast were exact.
 pub fn Season.preview(self) -> Log {
   var inn = copy @hotel
@@ -119,7 +124,7 @@ pub fn Season.run_week(edit self) -> Report {
     == old @kronor
       + result.checkouts.sum(checkout => checkout.paid)
       - result.upkeep
-      - result.promises.damages
+      - (@ledger.damages() - (old @ledger).damages())
 
   conditions = weather.of_week(@seed, @week).1
   var empty = Hotel(@hotel.building)
@@ -142,7 +147,7 @@ pub fn Season.run_week(edit self) -> Report {
   @last_guest_night = log.last_guest_night else @last_guest_night
   @today = log.last_day
   @week += 1
-  if week.has_open_bedroom(@hotel.building) { @take_enquiries() } else { @phase = :over }
+  if week.has_open_bedroom(@hotel.building) { @take_enquiries() } else { @end() }
   Report { log, checkouts, upkeep, promises, guest_liters }
 }
 

@@ -411,3 +411,54 @@ test "a tour that checks out early has had its seven nights" {
     "\nTakings 90,000 kr, upkeep 6,000 kr.\nPromises: 1 kept, 0 broken, 0 kr in damages.\n"
   )
 }
+
+test "bused tours are broken promises, and so are those that the thaw leaves no room for" {
+  var session =
+    after(["sample", "next", "promise 12 1", "promise 13 2", "promise 14 1", "promise 18 1"])
+  var news = ""
+  while not session.is_over() {
+    for line in ["patch all", "snow all", "book all"] { _ = session.respond(line) }
+    news = reply_to(edit session, "next")
+  }
+
+  expect news.contains("! 29 April: Tour 10 has to leave B3, and is bused to town with a refund.\n")
+  expect news.contains(
+    "\nTakings 0 kr, upkeep 22,000 kr.\nPromises: 0 kept, 2 broken, 360,000 kr in damages.\n"
+  )
+  expect news.contains(
+    "\nPromises: 1 kept, 4 broken, 1,104,000 kr in damages.\nYou leave with 1,443,950 kr "
+  )
+}
+
+test "giving up the last bedroom breaks this week's promises and the later ones" {
+  var session = overbooked()
+  purse = session.game.kronor
+  way = each("close all", "quarry all", "build hall e3")
+  for line in ["promise 11 1", "book all", way] { _ = session.respond(line) }
+  news = reply_to(edit session, "next")
+  expect news.starts_with("══ The last room closed")
+  expect news.contains("\nPromises: 0 kept, 3 broken, 117,000 kr in damages.\nYou leave with ")
+  expect session.game.kronor == purse - 2 * 54_000 - 9_000
+}
+
+test "a room can be promised for week 18, and then the agency has no week left" {
+  var session = after(["build hall d2", "build bed d3", "door d2", "next"], 4)
+  for number in 1..=17 {
+    if number == 17 {
+      converse(edit session, [
+        ("agency", "Week 18, from 31 May: 30,000 kr a room."),
+        ("promise 18 1", "Promised 1 for week 18, at 30,000 kr a room."),
+      ])
+    }
+
+    for line in ["patch all 70", "snow all 20", "next"] { _ = session.respond(line) }
+  }
+
+  converse(edit session, [
+    ("agency", wrong_week),
+    ("book all", "Tour 7 (family) is booked into D3."),
+  ])
+  news = reply_to(edit session, "next")
+  expect news.count("\nPromises: 0 kept, 1 broken, 30,000 kr in damages.\n") == 2
+  expect news.contains("\nYou leave with -102,000 kr ")
+}
