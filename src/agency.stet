@@ -36,16 +36,24 @@ pub fn quotes(this_week: Int) -> List<Quote> {
 pub type Stage =
   | ahead                 // Its week is still to come.
   | touring(number: Int)  // Its family has this number among this week's enquiries.
+  | releasing             // It was released this week, and is paid for when the week ends.
   | kept
   | broken
+  | released
 
 // One room for one week, at the price of the day on which it was promised.
 pub data Promise { week: Int, price: Int, stage: Stage = :ahead }
 
 fn Promise.awaits(self, week: Int) -> Bool { @stage == :ahead and @week == week }
 
+fn Promise.release_fee(self) -> Int { @price / 2 }
+
 spec fn damages_due(promise: Promise) -> Int {
-  if promise.stage == :broken { promise.price } else { 0 }
+  match promise.stage {
+    :broken => promise.price
+    :released => promise.price / 2
+    else => 0
+  }
 }
 
 // How some promises were settled.
@@ -53,11 +61,15 @@ pub data Tally { kept: Int = 0, broken: Int = 0, damages: Int = 0 }
 
 fn Tally.add(edit self, promise: Promise) {
   match promise.stage {
-    :ahead | :touring(_) => {}
+    :ahead | :touring(_) | :releasing => {}
     :kept => @kept += 1
     :broken => {
       @broken += 1
       @damages += promise.price
+    }
+    :released => {
+      @broken += 1
+      @damages += promise.release_fee()
     }
   }
 }
@@ -100,6 +112,23 @@ pub fn Ledger.promise(
   price
 }
 
+// Gives up the latest promises for a week. Returns what they'll cost when this week ends.
+pub fn Ledger.release(edit self, week: Int, rooms: Rooms, this_week: Int) -> Int {
+  if not deals_in(week, this_week) { refuse_week() }
+  if rooms > @rooms_promised(week) { fail Refusal { reason: "You haven't promised that many." } }
+
+  var left: Int = rooms, damages = 0
+  for at in reverse 0..@promises.size {
+    if left > 0 and @promises[at].awaits(week) {
+      @promises[at].stage = :releasing
+      damages += @promises[at].release_fee()
+      left -= 1
+    }
+  }
+
+  damages
+}
+
 // Adds a family to the enquiries for each room that's promised for the week that begins.
 pub fn Ledger.send_tours(edit self, week: Int, edit enquiries: List<Party>) {
   for edit promise in @promises {
@@ -121,7 +150,8 @@ pub fn Ledger.settle_week(edit self, visits: Map<Int, Visit>) -> Tally {
     promise.stage = match promise.stage {
       :touring(number) if visits.get(number) is some(visit) and visit.has_had_every_night() => :kept
       :touring(_) => :broken
-      :ahead | :kept | :broken => continue
+      :releasing => :released
+      :ahead | :kept | :broken | :released => continue
     }
 
     tally.add(promise)

@@ -22,6 +22,7 @@ table Verb | usage: Str                    | meaning: Str {
   quarry   | "quarry PLACES"               | "give rooms up, and saw them into the store"
   agency   | "agency"                      | "what the tour agency pays for spring rooms"
   promise  | "promise WEEK ROOMS"          | "sell rooms ahead; pay their price if you fail"
+  release  | "release WEEK ROOMS"          | "break promises early, for half their price"
   next     | "next"                        | "open the hotel, or let the week go by"
   forecast | "forecast"                    | "this week's drip report, if the forecast holds"
   undo     | "undo"                        | "take back an order from this week"
@@ -77,6 +78,7 @@ fn parse_arguments(verb: Verb, words: [Str]) -> Command? {
     (:quarry, _) => :order(:quarry(try parse_places(words)))
     (:agency, []) => :agency
     (:promise, [week, rooms]) => :order(:promise(try week.to_int(), try parse_rooms(rooms)))
+    (:release, [week, rooms]) => :order(:release(try week.to_int(), try parse_rooms(rooms)))
     (:next, []) => :next
     (:forecast, []) => :forecast
     (:undo, []) => :undo

@@ -15,6 +15,7 @@ test "commands, in any case and with any spacing" {
   expect parse("book all") == :order(:book_all)
   expect parse("cancel 2") == :order(:cancel([2]))
   expect parse("promise 13 2") == :order(:promise(13, 2))
+  expect parse("release 13 1") == :order(:release(13, 1))
   expect parse("close a1") == :order(:close([at("a1")]))
   expect parse("quarry a1") == :order(:quarry([at("a1")]))
 }
@@ -42,6 +43,8 @@ test "a command that's partly wrong is refused whole" {
       "promise 10 -1",
       "promise may 1",
       "promise 10 1 1",
+      "release 10",
+      "release 10 0",
       "book 99999999999999999999",
     )
   ) fails Refusal { .. }

@@ -24,6 +24,7 @@ pub type Order =
   | book_all
   | cancel(List<Int>)
   | promise(week: Int, Rooms)
+  | release(week: Int, Rooms)
 
 // No water is made, no ice comes nearer to melting, and the date and the score stand still.
 pub spec fn takes_no_time(before: Season, later: Season) -> Bool {
@@ -93,6 +94,7 @@ fn apply(edit game: Season, order: Order) -> Text {
     :book_all => book_best_offers(edit game)
     :cancel(numbers) => numbers.map(number => cancel(edit game, enquiry(game, number))).join("\n")
     :promise(week, rooms) => promise(edit game, week, rooms)
+    :release(week, rooms) => release(edit game, week, rooms)
   }
 }
 
@@ -265,4 +267,10 @@ fn promise(edit game: Season, week: Int, rooms: Rooms) -> Text {
   game.refuse_until_open()
   price = game.ledger.promise(week, rooms, game.week_number(), game.hotel.rooms_to_let())
   "Promised {rooms} for week {week}, at {price.with_commas()} kr a room."
+}
+
+fn release(edit game: Season, week: Int, rooms: Rooms) -> Text {
+  game.refuse_until_open()
+  damages = game.ledger.release(week, rooms, game.week_number())
+  "Released {rooms} for week {week}, for {damages.with_commas()} kr in damages."
 }

@@ -25,6 +25,7 @@ test "a refused command of any kind keeps the orders that undo can take back" {
     ("forecast", "There's no bedroom."),
     ("vent a1 open", "There's no open room there."),
     ("agency", "Open the hotel first."),
+    ("release 10 1", "Open the hotel first."),
     ("melt", "That isn't a command."),
   )
   expect session.respond(line) is some(text) and text.starts_with(reply)
@@ -356,6 +357,7 @@ test "tours join the enquiries at their own prices, and book all takes them firs
   ]
   converse(edit session, [
     ("promise 10 1", wrong_week),
+    ("release 10 1", wrong_week),
     ("book all", "Tour 9 (family) is booked into C3.\nTour 10 (family) is booked into E3."),
     ("book 10 c3", "C3 is already let to Tour 9."),
     ("cancel 10", "E3 is free again."),
@@ -461,4 +463,34 @@ test "a room can be promised for week 18, and then the agency has no week left" 
   news = reply_to(edit session, "next")
   expect news.count("\nPromises: 0 kept, 1 broken, 30,000 kr in damages.\n") == 2
   expect news.contains("\nYou leave with -102,000 kr ")
+}
+
+test "release breaks the latest promises first, and half their price is paid when the week ends" {
+  var session = bed_and_suite()
+  for line in ["promise 13 1", "next"] { _ = session.respond(line) }
+  converse(edit session, [
+    ("promise 13 1", "Promised 1 for week 13, at 165,000 kr a room."),
+    ("release 19 1", wrong_week),
+    ("release 11 1", "You haven't promised that many."),
+    ("release 13 3", "You haven't promised that many."),
+    ("release 13 2", "Released 2 for week 13, for 172,500 kr in damages."),
+  ])
+  expect reply_to(edit session, "undo").contains("\nRooms promised: 2 for week 13.\n")
+  expect session.respond("release 13 1") == "Released 1 for week 13, for 82,500 kr in damages."
+  expect reply_to(edit session, "plan").contains("\nRooms promised: 1 for week 13.\n")
+  expect session.game.kronor == -6_000
+  expect reply_to(edit session, "next")
+    .contains("\nPromises: 0 kept, 1 broken, 82,500 kr in damages.\n")
+  expect not reply_to(edit session, "next").contains("Promises:")
+  expect session.game.kronor == -82_500 - 3 * 6_000
+}
+
+test "a release in the season's last week is paid for once, at half price" {
+  var session = bed_and_suite()
+  for line in ["promise 10 2", "promise 18 1", "release 10 1", "quarry all"] {
+    _ = session.respond(line)
+  }
+
+  expect reply_to(edit session, "next")
+    .contains("\nPromises: 0 kept, 3 broken, 591,000 kr in damages.\nYou leave with -591,000 kr ")
 }
