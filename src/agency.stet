@@ -160,6 +160,12 @@ pub fn Ledger.settle_week(edit self, visits: Map<Int, Visit>) -> Tally {
   tally
 }
 
+// Returns how this week would be settled, if it had these visits.
+pub fn Ledger.preview(self, visits: Map<Int, Visit>) -> Tally {
+  var trial = copy self
+  trial.settle_week(visits)
+}
+
 // Breaks the promises for later weeks, when the season ends. Returns the damages.
 pub fn Ledger.break_the_rest(edit self) -> Int {
   var damages = 0

@@ -92,7 +92,7 @@ pub fn of_week(report: Report) -> Text {
   parts.join("\n\n")
 }
 
-pub fn forecast(log: Log) -> Text {
+pub fn forecast(log: Log, ledger: Ledger) -> Text {
   trouble: Text = if log.incidents.is_empty() {
     "Every room lasts the week."
   } else {
@@ -102,7 +102,7 @@ pub fn forecast(log: Log) -> Text {
   """
     If the week is {describe(log.weather)} (it may be 2° off, and the sky may change):
     {drip_table(log)}
-    {trouble}
+    {trouble}{promises_line(ledger.preview(log.visits))}
     """
 }
 

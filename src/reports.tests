@@ -36,7 +36,7 @@ test "a bad week is reported" {
 test "a forecast tells of an early checkout" {
   report = last_week().1
   leaving = Incident.checked_out_early(report.checkouts[0].visit.party, at("a1"))
-  expect forecast(Log { ..report.log, incidents: [(35, leaving)] })
+  expect forecast(Log { ..report.log, incidents: [(35, leaving)] }, Ledger())
     .ends_with("! 8 March: Berg has to leave A1, and checks out early.")
 }
 

@@ -494,3 +494,22 @@ test "a release in the season's last week is paid for once, at half price" {
   expect reply_to(edit session, "next")
     .contains("\nPromises: 0 kept, 3 broken, 591,000 kr in damages.\nYou leave with -591,000 kr ")
 }
+
+test "a forecast ends with the week's tours and releases, and settles none of them" {
+  var session = overbooked()
+  expect reply_to(edit session, "forecast")
+    .ends_with("the week.\nPromises: 0 kept, 2 broken, 108,000 kr in damages.")
+  expect session == overbooked()
+  for line in ["book all", "promise 11 1"] { _ = session.respond(line) }
+  expect reply_to(edit session, "forecast")
+    .ends_with("\nPromises: 1 kept, 1 broken, 54,000 kr in damages.")
+  _ = session.respond("release 11 1")
+  expect reply_to(edit session, "forecast")
+    .ends_with("\nPromises: 1 kept, 2 broken, 58,500 kr in damages.")
+}
+
+test "a forecast says nothing of promises for later weeks" {
+  var session = bed_and_suite()
+  _ = session.respond("promise 13 1")
+  expect reply_to(edit session, "forecast").ends_with("Every room lasts the week.")
+}
