@@ -2,6 +2,7 @@ import random
 import ./building { Building, Kind, Lamps, Thickness, Vent }
 import ./fixtures { at, drawn, melt_to }
 import ./hotel { Hotel }
+import ./plain_agency { Books }
 import ./plain_week { Guest, Outcome }
 import ./plot { Side, Spot, Wing }
 import ./weather
@@ -92,7 +93,9 @@ test "guests shorten the season, patching lengthens it, and giving up wings leng
   expect empty.kronor < 0 < full.kronor < patched.kronor < shrunk.kronor
 }
 
-type EnquiryNumber = Int where 0 <= it <= 12
+type EnquiryNumber = Int where 0 <= it <= 18
+type WeekNumber = Int where 9 <= it <= 19
+type RoomCount = Int where 1 <= it <= 7
 
 // Something that a player might type.
 type Move =
@@ -108,6 +111,8 @@ type Move =
   | book_anywhere(EnquiryNumber)
   | book_all
   | cancel(EnquiryNumber)
+  | promise(WeekNumber, RoomCount)
+  | release(WeekNumber, RoomCount)
   | undo
   | forecast
 
@@ -125,9 +130,52 @@ fn Move.line(self) -> Text {
     :book_anywhere(number) => "book {number}"
     :book_all => "book all"
     :cancel(number) => "cancel {number}"
+    :promise(number, rooms) => "promise {number} {rooms}"
+    :release(number, rooms) => "release {number} {rooms}"
     :undo => "undo"
     :forecast => "forecast"
   }
+}
+
+// Types a week's moves, and checks the agency's replies against the model's.
+fn make_moves(edit session: Session, edit books: Books, moves: [Move]) {
+  var earlier = List.filled(session.earlier.size, books)
+  for move in moves {
+    before = copy books
+    now = session.game.week + 1
+    fit_rooms = session.game.hotel.free_rooms().size + session.game.hotel.stays.size
+    reply = reply_to(edit session, move.line())
+    match move {
+      :promise(number, rooms) => expect reply == books.promise(number, rooms, now, fit_rooms)
+      :release(number, rooms) => expect reply == books.release(number, rooms, now)
+      :undo => books = earlier.pop() else before
+      else => {}
+    }
+
+    if session.earlier.size > earlier.size { earlier.push(before) }
+  }
+}
+
+// Settles the model's week, and checks what the news says of promises. Returns the damages.
+fn check_promises(edit books: Books, before: Season, guests: [Guest], news: Str) -> Int {
+  now = before.week + 1
+  others = before.enquiries.count(party => not party.name.starts_with("Tour"))
+  tours = books.tours(now, others)
+  expect before.enquiries[others..] == tours
+
+  paid = plain_agency.damages(books.settled)
+  weekly = plain_agency.summary(books.end_week(now, tours, guests))
+  var expected: List<Text> = if news.contains("\nTakings ") { weekly } else { [] }
+  lines = news.lines()
+  if lines.find_where(line => line.starts_with("Purse ")) is some(purse) {
+    expect lines[purse + 1] == books.reminder(now + 1)
+  } else {
+    books.end_season()
+    expected += plain_agency.summary(books.settled)
+  }
+
+  expect lines.filter(line => line.starts_with("Promises:")).join("\n") == expected.join("\n")
+  plain_agency.damages(books.settled) - paid
 }
 
 fn check_week(before: Building, later: Building) {
@@ -161,7 +209,7 @@ fn check_news(news: Str, week: Outcome) {
 }
 
 // Types `next`, and checks the building, the guests and the money. Returns the week's guests.
-fn play_week(edit session: Session) -> List<Guest> {
+fn play_week_with(edit session: Session, edit books: Books) -> List<Guest> {
   before = copy session.game
   news = session.respond("next") else panic("next has a reply")
   later = session.game
@@ -180,12 +228,19 @@ fn play_week(edit session: Session) -> List<Guest> {
     0
   }
 
-  expect later.kronor == before.kronor + takings - upkeep
+  damages = check_promises(edit books, before, week.guests, news)
+  expect later.kronor == before.kronor + takings - upkeep - damages
   expect week.guests.is_empty()
     or news.contains("Takings {takings.with_commas()} kr, upkeep {upkeep.with_commas()} kr.")
   expect later.guest_nights
     == before.guest_nights + week.guests.sum(guest => guest.nights * guest.party.kind.people)
   week.guests
+}
+
+// The same, in a season with no promises.
+fn play_week(edit session: Session) -> List<Guest> {
+  var books = Books {}
+  play_week_with(edit session, edit books)
 }
 
 test "whatever the player does, rooms and guests are safe, bills are right, and the season ends" (
@@ -202,14 +257,40 @@ test "whatever the player does, rooms and guests are safe, bills are right, and 
     _ = session.respond("next")
   }
 
+  var books = Books {}
   while not session.is_over() {
     _ = session.respond("book all")
-    if weeks.get(session.game.week) is some(moves) {
-      for move in moves { _ = session.respond(move.line()) }
-    }
-
-    _ = play_week(edit session)
+    if weeks.get(session.game.week) is some(moves) { make_moves(edit session, edit books, moves) }
+    _ = play_week_with(edit session, edit books)
   }
+}
+
+// Generated moves seldom release what they promised, or leave a room free for a tour to move to.
+test "the same holds for a player who deals with the agency every week" {
+  var tours = List<Guest>(), releases = 0
+  for seed in 0..16 {
+    var rng = random.new(seed), session = after(["sample", "next"], seed), books = Books {}
+    while not session.is_over() {
+      var moves: List<Move> = [:patch(:middle, 45), :patch(:north, 45)]
+      for _ in 0..12 {
+        (number, rooms) = (rng.between(10, 15), rng.between(1, 3))
+        moves.push(match rng.below(7) {
+          0..=1 => :promise(number, rooms)
+          2..=3 => :release(number, rooms)
+          4..=5 => :book_anywhere(rng.between(7, 12))
+          else => :undo
+        })
+      }
+
+      make_moves(edit session, edit books, moves)
+      releases += books.released.size
+      guests = play_week_with(edit session, edit books)
+      tours += guests.filter(guest => guest.party.name.starts_with("Tour"))
+    }
+  }
+
+  expect releases > 0 and tours.any(tour => tour.was_bused)
+  expect tours.any(tour => tour.moves > 0 and not tour.was_bused)
 }
 
 // Generated moves seldom lead to trouble, so this courts it: it keeps rooms free to move to, and
