@@ -33,63 +33,35 @@ pub fn quotes(this_week: Int) -> List<Quote> {
   listed
 }
 
-pub type Stage =
-  | ahead                 // Its week is still to come.
-  | touring(number: Int)  // Its family has this number among this week's enquiries.
-  | releasing             // It was released this week, and is paid for when the week ends.
-  | kept
-  | broken
-  | released
-
 // One room for one week, at the price of the day on which it was promised.
-pub data Promise { week: Int, price: Int, stage: Stage = :ahead }
+pub data Promise { week: Int, price: Int }
 
-fn Promise.awaits(self, week: Int) -> Bool { @stage == :ahead and @week == week }
-
-fn Promise.release_fee(self) -> Int { @price / 2 }
-
-spec fn damages_due(promise: Promise) -> Int {
-  match promise.stage {
-    :broken => promise.price
-    :released => promise.price / 2
-    else => 0
-  }
-}
-
-// How some promises were settled.
+// What came of some promises.
 pub data Tally { kept: Int = 0, broken: Int = 0, damages: Int = 0 }
 
-fn Tally.add(edit self, promise: Promise) {
-  match promise.stage {
-    :ahead | :touring(_) | :releasing => {}
-    :kept => @kept += 1
-    :broken => {
-      @broken += 1
-      @damages += promise.price
-    }
-    :released => {
-      @broken += 1
-      @damages += promise.release_fee()
-    }
-  }
+fn Tally.add(edit self, other: Tally) {
+  @kept += other.kept
+  @broken += other.broken
+  @damages += other.damages
 }
 
-// All of the season's promises, in the order in which they were made.
-pub type Ledger { pub readonly promises: List<Promise> }
+// `undo` keeps a copy of this for each order, so a promise that's over only leaves its totals.
+pub type Ledger {
+  pub readonly ahead: List<Promise> = [],   // for later weeks, in the order that they were made
+  pub readonly tours: List<Party> = [],     // this week's
+  pub readonly releases: Tally = Tally {},  // this week's, to be paid for when it ends
+  pub readonly settled: Tally = Tally {},
+}
 
-pub fn Ledger.new() -> Ledger { Ledger { promises: [] } }
-
-// What the promises that have been settled have cost.
-pub spec fn Ledger.damages(self) -> Int { @promises.sum(promise => damages_due(promise)) }
+pub fn Ledger.new() -> Ledger { Ledger {} }
 
 pub fn Ledger.rooms_promised(self, week: Int) -> Int {
-  @promises.count(promise => promise.awaits(week))
+  @ahead.count(promise => promise.week == week)
 }
 
 // Returns the later weeks for which rooms are promised, in order.
 pub fn Ledger.weeks_promised(self) -> List<Int> {
-  var weeks =
-    @promises.filter(promise => promise.stage == :ahead).map(promise => promise.week).sorted()
+  var weeks = @ahead.map(promise => promise.week).sorted()
   weeks.dedup()
   weeks
 }
@@ -108,7 +80,7 @@ pub fn Ledger.promise(
   }
 
   price = room_price(week, this_week)
-  @promises.grow_by(rooms, Promise { week, price })
+  @ahead.grow_by(rooms, Promise { week, price })
   price
 }
 
@@ -117,69 +89,52 @@ pub fn Ledger.release(edit self, week: Int, rooms: Rooms, this_week: Int) -> Int
   if not deals_in(week, this_week) { refuse_week() }
   if rooms > @rooms_promised(week) { fail Refusal { reason: "You haven't promised that many." } }
 
-  var left: Int = rooms, damages = 0
-  for at in reverse 0..@promises.size {
-    if left > 0 and @promises[at].awaits(week) {
-      @promises[at].stage = :releasing
-      damages += @promises[at].release_fee()
-      left -= 1
-    }
-  }
+  owed = @releases.damages
+  for _ in 0..rooms { @release_latest(week) }
+  @releases.damages - owed
+}
 
-  damages
+fn Ledger.release_latest(edit self, week: Int) {
+  at = @ahead.find_last_where(promise => promise.week == week) else panic("they were counted")
+  latest = @ahead.remove(at)
+  @releases.add(Tally { broken: 1, damages: latest.price / 2 })
 }
 
 // Adds a family to the enquiries for each room that's promised for the week that begins.
 pub fn Ledger.send_tours(edit self, week: Int, edit enquiries: List<Party>) {
-  for edit promise in @promises {
-    if not promise.awaits(week) { continue }
+  due = @ahead.filter(promise => promise.week == week)
+  @ahead.retain(promise => promise.week != week)
+  for promise in due {
     number = enquiries.size + 1
-    enquiries.push(Party { number, name: "Tour {number}", kind: :family, offer: promise.price })
-    promise.stage = :touring(number)
+    tour = Party { number, name: "Tour {number}", kind: :family, offer: promise.price }
+    enquiries.push(tour)
+    @tours.push(tour)
   }
 }
 
-pub fn Ledger.is_tour(self, party: Party) -> Bool {
-  @promises.any(promise => promise.stage == :touring(party.number))
-}
-
-// Settles the promises of the week that had these visits.
-pub fn Ledger.settle_week(edit self, visits: Map<Int, Visit>) -> Tally {
-  var tally = Tally {}
-  for edit promise in @promises {
-    promise.stage = match promise.stage {
-      :touring(number) if visits.get(number) is some(visit) and visit.has_had_every_night() => :kept
-      :touring(_) => :broken
-      :releasing => :released
-      :ahead | :kept | :broken | :released => continue
-    }
-
-    tally.add(promise)
+// Returns what comes of this week's tours and releases, if the week has these visits.
+pub fn Ledger.week_tally(self, visits: Map<Int, Visit>) -> Tally {
+  var tally = @releases
+  for tour in @tours {
+    is_kept = visits.get(tour.number) is some(visit) and visit.has_had_every_night()
+    tally.add(if is_kept { Tally { kept: 1 } } else { Tally { broken: 1, damages: tour.offer } })
   }
 
   tally
 }
 
-// Returns how this week would be settled, if it had these visits.
-pub fn Ledger.preview(self, visits: Map<Int, Visit>) -> Tally {
-  var trial = copy self
-  trial.settle_week(visits)
+pub fn Ledger.settle_week(edit self, visits: Map<Int, Visit>) -> Tally {
+  tally = @week_tally(visits)
+  @settled.add(tally)
+  @tours.clear()
+  @releases = Tally {}
+  tally
 }
 
 // Breaks the promises for later weeks, when the season ends. Returns the damages.
 pub fn Ledger.break_the_rest(edit self) -> Int {
-  var damages = 0
-  for edit promise in @promises {
-    if promise.stage != :ahead { continue }
-    promise.stage = :broken
-    damages += promise.price
-  }
-
+  damages = @ahead.sum(promise => promise.price)
+  @settled.add(Tally { broken: @ahead.size, damages })
+  @ahead.clear()
   damages
-}
-
-pub fn Ledger.season_tally(self) -> Tally {
-  var tally = Tally {}
-  for promise in @promises { tally.add(promise) }
-  tally
 }

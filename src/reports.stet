@@ -102,7 +102,7 @@ pub fn forecast(log: Log, ledger: Ledger) -> Text {
   """
     If the week is {describe(log.weather)} (it may be 2° off, and the sky may change):
     {drip_table(log)}
-    {trouble}{promises_line(ledger.preview(log.visits))}
+    {trouble}{promises_line(ledger.week_tally(log.visits))}
     """
 }
 
@@ -199,7 +199,7 @@ pub fn closing(game: Season) -> Text {
     "Nobody ever slept in it. It was more of a sculpture."
   }
 
-  promises = promises_line(game.ledger.season_tally())
+  promises = promises_line(game.ledger.settled)
   """
     {heading("The last room closed on {date(game.today)}")}
     {floor_plan.draw(game.hotel, false)}

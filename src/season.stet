@@ -124,7 +124,7 @@ pub fn Season.run_week(edit self) -> Report {
     == old @kronor
       + result.checkouts.sum(checkout => checkout.paid)
       - result.upkeep
-      - (@ledger.damages() - (old @ledger).damages())
+      - (@ledger.settled.damages - old @ledger.settled.damages)
 
   conditions = weather.of_week(@seed, @week).1
   var empty = Hotel(@hotel.building)

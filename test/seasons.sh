@@ -40,3 +40,12 @@ grep -q "There isn't enough ice in the store for E4" season.txt
   weeks
 } | play
 grep -q 'Vents set to open' season.txt
+
+# Each of these orders is kept for undo, so what's released mustn't pile up in the ledger.
+{
+  printf 'sample\nnext\n'
+  for week in $(seq 10 17); do echo "promise $week 6"; done
+  awk 'BEGIN { for (i = 0; i < 10000; i++) print "promise 18 6\nrelease 18 6" }'
+  weeks
+} | play
+grep -q '^Promises: 0 kept, 60000 broken, 15,300,000,000 kr in damages.$' season.txt
