@@ -52,10 +52,25 @@ pub type Ledger {
   pub readonly releases: Tally = Tally {},  // this week's, to be paid for when it ends
   pub readonly settled: Tally = Tally {},
 }
+  claim @releases.kept == 0
 
 pub fn Ledger.new() -> Ledger { Ledger {} }
 
+pub spec fn settles_nothing(before: Ledger, later: Ledger) -> Bool {
+  later.tours == before.tours and later.settled == before.settled
+}
+
+pub spec fn Ledger.promised_for(self, week: Int) -> [Promise] {
+  @ahead.filter(promise => promise.week == week)
+}
+
+pub spec fn Ledger.not_promised_for(self, week: Int) -> [Promise] {
+  @ahead.filter(promise => promise.week != week)
+}
+
 pub fn Ledger.rooms_promised(self, week: Int) -> Int {
+  claim result == @promised_for(week).size
+
   @ahead.count(promise => promise.week == week)
 }
 
@@ -66,6 +81,24 @@ pub fn Ledger.weeks_promised(self) -> List<Int> {
   weeks
 }
 
+// The later ledger has that many more promises, at today's price, and differs in no other way.
+pub spec fn adds_promises(
+  before: Ledger,
+  later: Ledger,
+  week: Int,
+  rooms: Rooms,
+  this_week: Int,
+) -> Bool {
+  made = before.ahead.size
+  later.ahead.size == made + rooms
+    and later.ahead[..made] == before.ahead
+    and later.releases == before.releases
+    and settles_nothing(before, later)
+    and every promise in later.ahead[made..] {
+      promise.week == week and promise.price == 3_000 * (week - 8) * (week - this_week)
+    }
+}
+
 // Returns the price of each room.
 pub fn Ledger.promise(
   edit self,
@@ -74,6 +107,16 @@ pub fn Ledger.promise(
   this_week: Int,
   rooms_to_let: Size,
 ) -> Int {
+  claim succeeds
+    == (10 <= week <= 18
+      and week > this_week
+      and (old self).rooms_promised(week) + rooms <= rooms_to_let)
+  claim if succeeds {
+    adds_promises(old self, self, week, rooms, this_week)
+  } else {
+    self == old self
+  }
+
   if not deals_in(week, this_week) { refuse_week() }
   if rooms > rooms_to_let - @rooms_promised(week) {
     fail Refusal { reason: "You have too few rooms for that." }
@@ -84,17 +127,42 @@ pub fn Ledger.promise(
   price
 }
 
+// The later ledger lacks that many of the week's latest promises, and owes half of each one's
+// price.
+pub spec fn releases_promises(before: Ledger, later: Ledger, week: Int, rooms: Int) -> Bool {
+  had = before.promised_for(week)
+  left = had.size - rooms
+  0 <= left <= had.size
+    and later.promised_for(week) == had[..left]
+    and later.not_promised_for(week) == before.not_promised_for(week)
+    and later.releases.broken == before.releases.broken + rooms
+    and later.releases.damages
+      == before.releases.damages + had[left..].sum(promise => promise.price / 2)
+    and settles_nothing(before, later)
+}
+
 // Gives up the latest promises for a week. Returns what they'll cost when this week ends.
 pub fn Ledger.release(edit self, week: Int, rooms: Rooms, this_week: Int) -> Int {
+  claim succeeds
+    == (10 <= week <= 18 and week > this_week and rooms <= (old self).rooms_promised(week))
+  claim if succeeds { releases_promises(old self, self, week, rooms) } else { self == old self }
+
   if not deals_in(week, this_week) { refuse_week() }
   if rooms > @rooms_promised(week) { fail Refusal { reason: "You haven't promised that many." } }
 
   owed = @releases.damages
-  for _ in 0..rooms { @release_latest(week) }
+  for done in 0..rooms {
+    invariant releases_promises(old self, self, week, done)
+
+    @release_latest(week)
+  }
+
   @releases.damages - owed
 }
 
 fn Ledger.release_latest(edit self, week: Int) {
+  claim releases_promises(old self, self, week, 1)
+
   at = @ahead.find_last_where(promise => promise.week == week) else panic("they were counted")
   latest = @ahead.remove(at)
   @releases.add(Tally { broken: 1, damages: latest.price / 2 })
@@ -102,9 +170,17 @@ fn Ledger.release_latest(edit self, week: Int) {
 
 // Adds a family to the enquiries for each room that's promised for the week that begins.
 pub fn Ledger.send_tours(edit self, week: Int, edit enquiries: List<Party>) {
+  claim @ahead == (old self).not_promised_for(week)
+  claim @tours.map(tour => tour.offer)
+    == (old @tours).map(tour => tour.offer)
+      + (old self).promised_for(week).map(promise => promise.price)
+
   due = @ahead.filter(promise => promise.week == week)
   @ahead.retain(promise => promise.week != week)
-  for promise in due {
+  for at, promise in due {
+    invariant @tours.map(tour => tour.offer)
+      == (old @tours).map(tour => tour.offer) + due[..at].map(one => one.price)
+
     number = enquiries.size + 1
     tour = Party { number, name: "Tour {number}", kind: :family, offer: promise.price }
     enquiries.push(tour)
@@ -112,8 +188,17 @@ pub fn Ledger.send_tours(edit self, week: Int, edit enquiries: List<Party>) {
   }
 }
 
+// This week's tours that were never booked, or had fewer than seven nights.
+pub spec fn Ledger.let_down(self, visits: Map<Int, Visit>) -> [Party] {
+  @tours.filter(tour => not (visits.get(tour.number) is some(visit) and visit.nights >= 7))
+}
+
 // Returns what comes of this week's tours and releases, if the week has these visits.
 pub fn Ledger.week_tally(self, visits: Map<Int, Visit>) -> Tally {
+  claim result.kept == @tours.size - @let_down(visits).size
+  claim result.broken == @releases.broken + @let_down(visits).size
+  claim result.damages == @releases.damages + @let_down(visits).sum(tour => tour.offer)
+
   var tally = @releases
   for tour in @tours {
     is_kept = visits.get(tour.number) is some(visit) and visit.has_had_every_night()
