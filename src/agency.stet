@@ -56,6 +56,10 @@ pub type Ledger {
 
 pub fn Ledger.new() -> Ledger { Ledger {} }
 
+pub spec fn Ledger.is_all_settled(self) -> Bool {
+  @ahead.is_empty() and @tours.is_empty() and @releases == Tally {}
+}
+
 pub spec fn settles_nothing(before: Ledger, later: Ledger) -> Bool {
   later.tours == before.tours and later.settled == before.settled
 }

@@ -1,5 +1,5 @@
 // What the player can have done, between one week and the next.
-import ./agency { Rooms }
+import ./agency { Ledger, Rooms }
 import ./building {
   Building, Kind, Lamps, Refusal, Room, Thickness, Vent, is_unheated, reopens_nothing,
 }
@@ -30,6 +30,7 @@ pub type Order =
 pub spec fn takes_no_time(before: Season, later: Season) -> Bool {
   is_unheated(before.hotel.building, later.hotel.building)
     and identical(later, Season { ..before, hotel: later.hotel, ledger: later.ledger })
+    and agency.settles_nothing(before.ledger, later.ledger)
 }
 
 // A party keeps its room while that's fit to let, unless it's one of those that are named.
@@ -50,12 +51,24 @@ spec fn Order.named_parties(self) -> [Int] {
   }
 }
 
+// Only `promise` and `release` touch the ledger, so giving up rooms cancels nothing.
+pub spec fn Order.is_entered(self, before: Season, later: Ledger) -> Bool {
+  match self {
+    :promise(week, rooms) => before.phase == :running
+      and agency.adds_promises(before.ledger, later, week, rooms, before.week + 1)
+    :release(week, rooms) =>
+      before.phase == :running and agency.releases_promises(before.ledger, later, week, rooms)
+    else => later == before.ledger
+  }
+}
+
 // Carries out all of an order or none of it, and returns what to tell the player.
 pub fn carry_out(edit game: Season, order: Order) -> Text {
   claim if fails { identical(game, old game) }
   claim takes_no_time(old game, game)
   claim game.phase == :building or reopens_nothing(old game.hotel.building, game.hotel.building)
   claim keeps_bookings(old game.hotel, game.hotel, order.named_parties())
+  claim if succeeds { order.is_entered(old game, game.ledger) }
 
   var changed = copy game
   reply = apply(edit changed, order)
@@ -69,6 +82,7 @@ fn apply(edit game: Season, order: Order) -> Text {
   claim takes_no_time(old game, game)
   claim game.phase == :building or reopens_nothing(old game.hotel.building, game.hotel.building)
   claim keeps_bookings(old game.hotel, game.hotel, order.named_parties())
+  claim if succeeds { order.is_entered(old game, game.ledger) }
 
   may_build = game.phase == :building
   match order {
@@ -102,6 +116,7 @@ fn apply(edit game: Season, order: Order) -> Text {
 fn do_work(edit game: Season, work: fn(edit Building) -> Text fails Refusal) -> Text {
   claim takes_no_time(old game, game)
   claim keeps_bookings(old game.hotel, game.hotel, [])
+  claim game.ledger == old game.ledger
 
   var reply = ""
   displaced = game.hotel.alter((edit site) => { reply = work(edit site) })

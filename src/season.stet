@@ -47,7 +47,7 @@ pub fn Season.new(seed: Int) -> Season { Season { seed, hotel: Hotel(Building())
 pub fn Season.week_number(self) -> Int { @week + 1 }
 
 pub fn Season.refuse_until_open(self) {
-  if @phase == :building { fail Refusal { reason: "Open the hotel first." } }
+  if @phase != :running { fail Refusal { reason: "Open the hotel first." } }
 }
 
 pub fn Season.forecast(self) -> Weather { weather.of_week(@seed, @week).0 }
@@ -126,6 +126,19 @@ pub fn Season.run_week(edit self) -> Report {
       - result.upkeep
       - (@ledger.settled.damages - old @ledger.settled.damages)
 
+  // The week settles its tours and releases, and the last week settles all the rest too.
+  claim is_settlement_of(old @ledger, @ledger.settled, result.log.visits, @phase == :over)
+
+  // Until then, each of the rest stays as it was, or becomes a tour at its own price.
+  claim if @phase == :over {
+    @ledger.is_all_settled()
+  } else {
+    is_carried_into(old @ledger, @ledger, @week + 1)
+  }
+
+  // The player can't be made to pay for a tour that was never on the list.
+  claim every tour in @ledger.tours { @enquiries.has(tour) }
+
   conditions = weather.of_week(@seed, @week).1
   var empty = Hotel(@hotel.building)
   log = week.run(edit @hotel, @today, conditions)
@@ -149,6 +162,30 @@ pub fn Season.run_week(edit self) -> Report {
   @week += 1
   if week.has_open_bedroom(@hotel.building) { @take_enquiries() } else { @end() }
   Report { log, checkouts, upkeep, promises, guest_liters }
+}
+
+spec fn is_settlement_of(
+  before: Ledger,
+  settled: Tally,
+  visits: Map<Int, Visit>,
+  is_last_week: Bool,
+) -> Bool {
+  let_down = before.let_down(visits)
+  rest = if is_last_week { before.ahead[..] } else { [] }
+  settled.kept == before.settled.kept + before.tours.size - let_down.size
+    and settled.broken == before.settled.broken + before.releases.broken + let_down.size + rest.size
+    and settled.damages
+      == before.settled.damages
+        + before.releases.damages
+        + let_down.sum(tour => tour.offer)
+        + rest.sum(promise => promise.price)
+}
+
+spec fn is_carried_into(before: Ledger, later: Ledger, next_week: Int) -> Bool {
+  later.ahead == before.not_promised_for(next_week)
+    and later.tours.map(tour => tour.offer)
+      == before.promised_for(next_week).map(promise => promise.price)
+    and later.releases == Tally {}
 }
 
 fn Season.checkouts(self, log: Log) -> List<Checkout> {

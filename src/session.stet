@@ -13,6 +13,9 @@ pub type Session { game: Season, earlier: List<Season> = [], has_quit: Bool = fa
   // `undo` can't turn back time, take back a week's melting or change the score.
   claim every past in @earlier { orders.takes_no_time(past, @game) }
 
+  // No promise is made before the season, or left unsettled after it.
+  claim every game in @earlier + [@game] { game.phase == :running or game.ledger.is_all_settled() }
+
   // Once the hotel has opened, a room that was closed when the week began is closed now, and at
   // every point that `undo` can go back to.
   claim @game.phase == :building or every past in @earlier + [@game] {
@@ -90,6 +93,12 @@ fn Session.obey(edit self, command: Command) -> Text {
     == if command is :next and (old @game).phase != :building { 1 } else { 0 }
   claim before Season.run_week(game) { identical(game, old @game) }
   claim every Season.run_week(game) returned _ { identical(@game, game) }
+
+  // Between weeks, only orders and `undo` change the promises.
+  claim if succeeds and command is :order(order) { order.is_entered(old @game, @game.ledger) }
+  claim if command is not :order(_) | :undo and Season.run_week.calls.size == 0 {
+    @game.ledger == old @game.ledger
+  }
 
   // `undo` goes back to just before the latest order that it hasn't taken back yet.
   claim if succeeds and command is :order(_) { identical(@earlier, old @earlier + [old @game]) }
