@@ -38,6 +38,30 @@ every command. After `next` come the guest book, the drip report and the new flo
   whole bill, bar included.
 - The season ends when the last bedroom closes. To see May, saw up one wing to patch another.
 
+## The gamble
+
+Once the hotel is open, a tour agency will buy rooms for weeks 10 to 18, if that week is still to
+come. It pays 3,000 kr × (WEEK − 8) × (WEEK − this week) a room, so the best prices are for the
+weeks that you're least sure of seeing. A room in week 13 fetches 180,000 kr if you promise it in
+week 1, and 15,000 kr if you wait until week 12.
+
+    agency          # list today's prices
+    promise 13 2    # two more rooms for week 13
+    release 13 1    # break the latest of those promises
+
+- For each week, you can promise as many rooms as are fit to let today. Losing rooms later cancels
+  nothing.
+- When the week comes, each room brings a family, such as "Tour 9", whose offer is that room's
+  price. You have to book it yourself, and `book all` takes the tours first. It's housed, billed and
+  reviewed like any family.
+- A promise is kept if its family has seven nights. If it's never booked, or is bused to town, you
+  earn nothing and pay its whole price in damages.
+- If you see the thaw coming, `release` a promise before its week, for half its price.
+- However the last bedroom closes, every promise for a later week costs its whole price.
+- Damages are paid when the week ends, even if that takes the purse below zero. Until then, `undo`
+  takes back a promise or a release. `forecast` shows the damages for this week's tours and
+  releases, but not what the end of the season would add.
+
 ## What's proved
 
 The ice:
@@ -52,7 +76,7 @@ The ice:
 - Two rooms share a wall just when they're side by side, and never share a roof.
 - A closed room's vent is shut, whether you closed the room or it was condemned.
 
-The guests:
+The guests, tours included:
 - Every party's room is a safe bedroom or suite with a safe way out, after every order and every
   hour of melting.
 - A way out is found whenever there is one, so any such room can be let if it's free.
@@ -64,16 +88,29 @@ The guests:
 - Body heat is only counted in rooms that are let, and in safe bars with a safe way out. Where it
   goes from there is only tested.
 - Every booked party checks out once, with one review and one bill, and the purse gets the bills
-  less the upkeep. A bill is the offer, a quarter more if all of the party's rooms were suites, and
-  150 kr a guest for each night at the bar, unless it's refunded. Counting the nights at the bar,
-  listing the rooms between its first and its last, and the upkeep are only tested.
+  less the upkeep and the damages. A bill is the offer, a quarter more if all of the party's rooms
+  were suites, and 150 kr a guest for each night at the bar, unless it's refunded. Counting the
+  nights at the bar, listing the rooms between its first and its last, and the upkeep are only
+  tested.
 - A party is refunded just when it has had fewer than seven nights, and one that keeps a room all
   week has had seven. Counting the nights of a party that leaves for town is only tested.
 - A move never makes a party's room cost more than the one that it was booked into.
 
+The promises:
+- `promise` adds that many rooms at today's price. `release` takes that week's latest ones, and owes
+  half the price of each. No other order changes a promise, so closing or quarrying escapes nothing.
+  Counting the rooms that you may promise is only tested.
+- A promise stays as it was made until it's released, the season ends or its week begins. When its
+  week begins, it becomes one tour on the list of enquiries, whose offer is its price.
+- A week settles each of its tours and releases once. A tour's promise is kept just when the party
+  with its number has had seven nights, and otherwise costs its whole price. That no other enquiry
+  has that number is only tested.
+- The last week also breaks every later promise, at its whole price, so that none is left. The purse
+  pays just these damages.
+
 The commands:
 - A line that's refused changes nothing, not even what `undo` can take back. Nor do `forecast`,
-  `plan` and `help`. Which lines are refused is only tested.
+  `agency`, `plan` and `help`. Which lines are refused is only tested.
 - `undo` restores the game as it was before the latest order, and can't turn back the date or the
   score.
 - A room that's closed when a week ends stays closed, whatever you type. (`undo` can take back this
@@ -87,6 +124,8 @@ The commands:
 - Whole seasons of random orders. Each week is compared with a plain model of the guests: their
   rooms, nights and bills, the ice that their heat leaves, and their lines in the news and the guest
   book. The model uses the game's own flow of heat and search for a way out.
+- In those seasons, the replies to `promise` and `release`, the tours, the damages and the lines
+  about them after each week are compared with a plain model of the agency.
 - That the proofs' idea of a way out is the right one, and that the shortest is found. Both are
   compared with a flood from the doors, in every 3 by 2 hotel of bedrooms, halls and south doors,
   and in 1,000 larger ones with bars, closed rooms, thin walls and doors on every side.
