@@ -1,21 +1,20 @@
 # Notes
 
 ## Open questions about the spec
-- May I still `release` after I've closed or quarried the last bedroom, but before `next`? For now yes, at half price: the ticket lists no refusal for it, and the same orders the other way around cost half too.
-- Should "Rooms promised:" wrap? With five weeks or more it's wider than the 80 columns that the briefing otherwise fits in. For now it's one line, as the ticket says.
+- What should `quit` do to my promises? Its ticket doesn't mention them. For now rule 11 decides, and they cost what they would if I gave up my last bedroom: the whole price for this week's tours, booked or not, and for later weeks, and half for those that I've released.
 
 ## Rules that must always hold
 1. Ice melts only after it has warmed to its melting point.
-2. Every kilogram of my harvest is in a wall, in the store or has turned to water. No command makes water, except by letting a week go by.
+2. Every kilogram of my harvest is in a wall, in the store or has turned to water. No command makes water, except by letting a week go by, which `quit` doesn't.
 3. No guest is ever in a room that's unsafe, or that has no safe way out.
 4. No room is let to two parties at once, and no party has two rooms.
 5. A command that's refused changes nothing, not even what `undo` can take back.
 6. A room that's closed when a week ends stays closed, and every season comes to an end.
-7. Every booked party ends its week in a safe room or in town, with one review and one bill.
+7. Every booked party ends its week in a safe room or in town, with one review and one bill. `quit` calls this week's bookings off, so those parties have neither.
 8. A move never makes a party's room cost more than the one that it was booked into.
 9. A party is refunded just when it has had fewer than seven nights. None stays in an unsafe room, or one with no safe way out, to finish its week.
 10. Once a room has closed, how its vent was set makes no further difference to the heat.
-11. By the season's end, every promise that I didn't undo has been settled exactly once, at the price that it was made for: kept, or broken and paid for. Closing or quarrying rooms never escapes damages.
+11. By the season's end, every promise that I didn't undo has been settled exactly once, at the price that it was made for: kept, or broken and paid for. Closing rooms, quarrying them or quitting never escapes damages.
 12. No promise puts a guest in a room that's unsafe, has no safe way out or is already let.
 13. The purse changes only when a week ends.
 14. With no promises, the agency makes no difference to a season, but for the line that announces it.
@@ -45,8 +44,10 @@
 - A critic's review counts as four.
 - `agency`, `promise` and `release` give the first refusal that applies: a malformed line or ROOMS under 1, a hotel that isn't open, a week that the agency doesn't deal in, and then too few rooms or promises. A number that doesn't fit in 64 bits is malformed.
 - A released promise no longer counts toward its week's total, so that room can be promised again, at today's price.
+- I may still `release` at half price after I've given up the last bedroom, until the season ends.
+- "Rooms promised:" is one line, even if it's wider than 80 columns.
 - Tours join the end of the enquiries in the order promised, and each is named for its number there. One that's never booked writes no review.
 - The weekly "Promises:" line, and the forecast's, count that week's tours and releases. Promises that the season's end breaks are only in the closing's line.
-- If I give up the last bedroom myself, that week has no report, so its tours and releases are only in the closing's line too.
+- If I quit, or give up the last bedroom myself, that week has no report, so its tours and releases are only in the closing's line too.
 - The weather depends on the seed alone. A week is within 2°C of its forecast, and its sky may differ.
-- The end of input ends the game, as `quit` does. Nothing is saved.
+- The end of input stops the program, and prints nothing: no closing, and no score. Nothing is saved.
