@@ -192,7 +192,7 @@ fn warning(log: Log, spot: Spot) -> Text {
   if is_at_risk { "AT RISK" } else { "" }
 }
 
-pub fn closing(game: Season) -> Text {
+pub fn closing(game: Season, how_it_ended: Str) -> Text {
   last_night: Text = if game.last_guest_night is some(day) {
     "Your last guests slept on the night of {date(day)}. {epitaph(day)}"
   } else {
@@ -201,7 +201,7 @@ pub fn closing(game: Season) -> Text {
 
   promises = promises_line(game.ledger.settled)
   """
-    {heading("The last room closed on {date(game.today)}")}
+    {heading("{how_it_ended} on {date(game.today)}")}
     {floor_plan.draw(game.hotel, false)}
     {last_night}
     {game.guest_nights.with_commas()} guest nights melted {game.guest_liters.with_commas()} liters of your hotel.{promises}

@@ -42,9 +42,11 @@ test "a forecast tells of an early checkout" {
 
 test "the closing words go by the last guests, and not the last room" {
   game = last_week().0
-  expect closing(game).contains("An ice hotel in late April!")
-  expect closing(Season { ..game, last_guest_night: 58 }).contains("31 March. April never came.")
-  expect closing(Season { ..game, last_guest_night: none }).contains("Nobody ever slept")
+  expect closing(game, "The last room closed").contains("An ice hotel in late April!")
+  expect closing(Season { ..game, last_guest_night: 58 }, "The last room closed")
+    .contains("31 March. April never came.")
+  expect closing(Season { ..game, last_guest_night: none }, "The last room closed")
+    .contains("Nobody ever slept")
 }
 
 test "a few liters aren't reported as a lost centimeter" {
@@ -57,5 +59,6 @@ test "a few liters aren't reported as a lost centimeter" {
 }
 
 test "the season ends with a plan of the ruin" {
-  expect closing(last_week().0).contains(each("██ closed ██", "██░░░░░░░░██"))
+  expect closing(last_week().0, "The last room closed")
+    .contains(each("██ closed ██", "██░░░░░░░░██"))
 }

@@ -80,6 +80,34 @@ fn Season.end(edit self) {
   @kronor -= @ledger.break_the_rest()
 }
 
+// The season is over, the rooms are empty, and every promise that was left is broken and paid for.
+// The building, the date and the rest of the score are as they were.
+pub spec fn is_abandoned(before: Season, later: Season) -> Bool {
+  kronor = before.kronor - (later.ledger.settled.damages - before.ledger.settled.damages)
+  identical(later, Season {
+    ..before,
+    phase: :over,
+    hotel: later.hotel,
+    ledger: later.ledger,
+    kronor,
+  })
+    and identical(later.hotel.building, before.hotel.building)
+    and later.hotel.stays.is_empty()
+    and later.ledger.is_all_settled()
+    and is_settlement_of(before.ledger, later.ledger.settled, Map(), true)
+}
+
+// Ends the week and the season at once. Nobody stays, so this week's tours are let down.
+pub fn Season.walk_away(edit self) {
+  require @phase == :running
+
+  claim is_abandoned(old self, self)
+
+  @hotel.check_out_everyone()
+  @kronor -= @ledger.settle_week(Map()).damages
+  @end()
+}
+
 // Returns what this week would bring if the forecast were exact.
 pub fn Season.preview(self) -> Log {
   var inn = copy @hotel

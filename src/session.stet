@@ -82,8 +82,13 @@ fn Session.obey(edit self, command: Command) -> Text {
   claim if fails { identical(self, old self) }
   claim if command is :forecast | :agency | :plan | :help { identical(self, old self) }
 
+  // `quit` is never refused. Once the hotel is open, it ends the season as it stands.
+  spec walks_away = command is :quit and (old @game).phase != :building
+  claim if command is :quit { succeeds and @is_over() }
+  claim if walks_away { season.is_abandoned(old @game, @game) }
+
   // Only `next` lets time pass, and not when it just opens the hotel.
-  claim command is :next or orders.takes_no_time(old @game, @game)
+  claim command is :next or walks_away or orders.takes_no_time(old @game, @game)
   claim if command is :next and (old @game).phase == :building {
     identical(@game.hotel, old @game.hotel)
   }
@@ -94,9 +99,9 @@ fn Session.obey(edit self, command: Command) -> Text {
   claim before Season.run_week(game) { identical(game, old @game) }
   claim every Season.run_week(game) returned _ { identical(@game, game) }
 
-  // Between weeks, only orders and `undo` change the promises.
+  // Until the week ends, only orders and `undo` change the promises.
   claim if succeeds and command is :order(order) { order.is_entered(old @game, @game.ledger) }
-  claim if command is not :order(_) | :undo and Season.run_week.calls.size == 0 {
+  claim if command is not :order(_) | :undo and Season.run_week.calls.size == 0 and not walks_away {
     @game.ledger == old @game.ledger
   }
 
@@ -130,10 +135,7 @@ fn Session.obey(edit self, command: Command) -> Text {
     }
     :plan => reports.briefing(@game)
     :help => commands.help()
-    :quit => {
-      @has_quit = true
-      "You leave the hotel to the sun."
-    }
+    :quit => @quit()
   }
 }
 
@@ -156,8 +158,17 @@ fn Session.advance(edit self) -> Text {
   report = @game.run_week()
   @earlier.clear()
   news = if report.log.hours > 0 { "{reports.of_week(report)}\n\n" } else { "" }
-  if @game.phase == :over { return news + reports.closing(@game) }
+  if @game.phase == :over { return news + reports.closing(@game, "The last room closed") }
   "{news}{reports.briefing(@game)}\n\n{prompt}"
+}
+
+fn Session.quit(edit self) -> Text {
+  @has_quit = true
+  if @game.phase == :building { return "You leave the hotel to the sun." }
+
+  @game.walk_away()
+  @earlier.clear()
+  reports.closing(@game, "You walked away")
 }
 
 const prompt = "Now: book, vent, lamps, patch, snow, close, quarry or forecast. Then next."

@@ -594,3 +594,15 @@ test "a forecast says nothing of promises for later weeks" {
   _ = session.respond("promise 13 1")
   expect reply_to(edit session, "forecast").ends_with("Every room lasts the week.")
 }
+
+test "quit breaks this week's tours, booked or not, and later promises, and pays for releases" {
+  var session = overbooked()
+  left = session.game.kronor - 2 * 54_000 - 9_000 - 24_000 / 2
+  for line in ["book all", "promise 11 1", "promise 12 1", "release 12 1", "promise 13 1", "undo"] {
+    _ = session.respond(line)
+  }
+
+  expect reply_to(edit session, "quit").contains(
+    "\nPromises: 0 kept, 4 broken, 129,000 kr in damages.\nYou leave with {left.with_commas()} kr "
+  )
+}
