@@ -1,6 +1,7 @@
 import random
 import ./building { Building, Kind, Lamps, Thickness, Vent }
 import ./fixtures { at, drawn, melt_to }
+import ./floor_plan
 import ./hotel { Hotel }
 import ./plain_agency { Books }
 import ./plain_week { Guest, Outcome }
@@ -208,6 +209,24 @@ fn check_news(news: Str, week: Outcome) {
   }
 }
 
+// Checks the closing that the player would get by typing `quit` now.
+fn check_quitting(take session: Session, take books: Books) {
+  before = copy session.game
+  site = before.hotel.building
+  closing = reply_to(edit session, "quit")
+  expect closing.starts_with("══ You walked away on {weather.date(7 * before.week)} ═")
+  expect closing.contains("═\n{floor_plan.draw(Hotel(site), false)}\n")
+
+  damages = check_promises(edit books, before, [], closing)
+  expect closing.contains("\nYou leave with {(before.kronor - damages).with_commas()} kr ")
+
+  (store, water) = (site.ice.store.kilograms, site.ice.water)
+  wall = 300_000 - store - water
+  expect closing.contains(
+    "\nIce: {wall.with_commas()} wall + {store.with_commas()} store + {water.with_commas()} water "
+  )
+}
+
 // Types `next`, and checks the building, the guests and the money. Returns the week's guests.
 fn play_week_with(edit session: Session, edit books: Books) -> List<Guest> {
   before = copy session.game
@@ -261,6 +280,7 @@ test "whatever the player does, rooms and guests are safe, bills are right, and 
   while not session.is_over() {
     _ = session.respond("book all")
     if weeks.get(session.game.week) is some(moves) { make_moves(edit session, edit books, moves) }
+    check_quitting(session, books)
     _ = play_week_with(edit session, edit books)
   }
 }
@@ -283,6 +303,7 @@ test "the same holds for a player who deals with the agency every week" {
       }
 
       make_moves(edit session, edit books, moves)
+      check_quitting(session, books)
       releases += books.released.size
       guests = play_week_with(edit session, edit books)
       tours += guests.filter(guest => guest.party.name.starts_with("Tour"))

@@ -41,11 +41,23 @@ grep -q "There isn't enough ice in the store for E4" season.txt
 } | play
 grep -q 'Vents set to open' season.txt
 
-# Each of these orders is kept for undo, so what's released mustn't pile up in the ledger.
-{
+flood_of_promises() {
   printf 'sample\nnext\n'
   for week in $(seq 10 17); do echo "promise $week 6"; done
   awk 'BEGIN { for (i = 0; i < 10000; i++) print "promise 18 6\nrelease 18 6" }'
+}
+
+# Each of these orders is kept for undo, so what's released mustn't pile up in the ledger.
+{
+  flood_of_promises
   weeks
 } | play
 grep -q '^Promises: 0 kept, 60000 broken, 15,300,000,000 kr in damages.$' season.txt
+
+# Quitting after the same flood pays for every release, and for the 48 rooms that are still promised.
+{
+  flood_of_promises
+  echo quit
+} | "$PROGRAM" --seed 7 > season.txt
+grep -q 'You walked away on 1 February' season.txt
+grep -q '^Promises: 0 kept, 60048 broken, 15,310,656,000 kr in damages.$' season.txt
