@@ -37,6 +37,9 @@ every command. After `next` come the guest book, the drip report and the new flo
   once it has had its seventh night, at 8 on its last morning, it checks out early and pays its
   whole bill, bar included.
 - The season ends when the last bedroom closes. To see May, saw up one wing to patch another.
+- Once the hotel is open, you can `quit` to walk away, and see your score and the seed. That ends
+  the week and the season at once. Nothing more melts, there's no upkeep for the week, and its
+  bookings are called off. Your work on the building stands.
 
 ## The gamble
 
@@ -58,6 +61,8 @@ week 1, and 15,000 kr if you wait until week 12.
   earn nothing and pay its whole price in damages.
 - If you see the thaw coming, `release` a promise before its week, for half its price.
 - However the last bedroom closes, every promise for a later week costs its whole price.
+- If you `quit`, so do those promises and this week's tours, even if they're booked. What you've
+  already released still costs half.
 - Damages are paid when the week ends, even if that takes the purse below zero. Until then, `undo`
   takes back a promise or a release. `forecast` shows the damages for this week's tours and
   releases, but not what the end of the season would add.
@@ -71,8 +76,8 @@ The ice:
   back there.
 - Wall, store and water always add up to the harvest, for ice and for snow. That all of the wall
   belongs to some room is only tested.
-- Only letting a week go by makes water. No other command, not even `undo`, changes the water or
-  the total heat in the ice or the snow.
+- Only letting a week go by makes water. No other command, not even `undo` or `quit`, changes the
+  water or the total heat in the ice or the snow.
 - Two rooms share a wall just when they're side by side, and never share a roof.
 - A closed room's vent is shut, whether you closed the room or it was condemned.
 
@@ -83,15 +88,15 @@ The guests, tours included:
 - No party has two rooms. No order costs a party its room, unless it cancels or moves that party's
   booking, or leaves the room unfit to let.
 - After each hour, every room that's still open is safe. The inspection condemns no safe room.
-- Every booked party ends its week in town, or in a safe room of its own with a safe way out. That
-  it's only moved or sent to town when it has to be is only tested.
+- After `next`, every booked party ends its week in town, or in a safe room of its own with a safe
+  way out. That it's only moved or sent to town when it has to be is only tested.
 - Body heat is only counted in rooms that are let, and in safe bars with a safe way out. Where it
   goes from there is only tested.
-- Every booked party checks out once, with one review and one bill, and the purse gets the bills
-  less the upkeep and the damages. A bill is the offer, a quarter more if all of the party's rooms
-  were suites, and 150 kr a guest for each night at the bar, unless it's refunded. Counting the
-  nights at the bar, listing the rooms between its first and its last, and the upkeep are only
-  tested.
+- After `next`, every booked party checks out once, with one review and one bill, and the purse gets
+  the bills less the upkeep and the damages. A bill is the offer, a quarter more if all of the
+  party's rooms were suites, and 150 kr a guest for each night at the bar, unless it's refunded.
+  Counting the nights at the bar, listing the rooms between its first and its last, and the upkeep
+  are only tested.
 - A party is refunded just when it has had fewer than seven nights, and one that keeps a room all
   week has had seven. Counting the nights of a party that leaves for town is only tested.
 - A move never makes a party's room cost more than the one that it was booked into.
@@ -117,7 +122,10 @@ The commands:
   week's `close`, and in midwinter you can quarry a room and build a new one.)
 - Once the hotel is open, `next` plays one week, and changes the game in no other way. How long a
   week lasts is only tested.
-- A week ends the season just when it leaves no bedroom or suite open.
+- A week that's played ends the season just when it leaves no bedroom or suite open.
+- Once the hotel is open, `quit` ends the season and empties every room. It breaks this week's tours
+  and every later promise at their whole price, and the purse pays for just those and this week's
+  releases. The building, its ice, the date and the rest of the score stay exactly as they were.
 
 ## What's only tested
 
@@ -125,7 +133,8 @@ The commands:
   rooms, nights and bills, the ice that their heat leaves, and their lines in the news and the guest
   book. The model uses the game's own flow of heat and search for a way out.
 - In those seasons, the replies to `promise` and `release`, the tours, the damages and the lines
-  about them after each week are compared with a plain model of the agency.
+  about them after each week are compared with a plain model of the agency. So are the damages that
+  `quit` would print in each week.
 - That the proofs' idea of a way out is the right one, and that the shortest is found. Both are
   compared with a flood from the doors, in every 3 by 2 hotel of bedrooms, halls and south doors,
   and in 1,000 larger ones with bars, closed rooms, thin walls and doors on every side.
