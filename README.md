@@ -69,6 +69,9 @@ week 1, and 15,000 kr if you wait until week 12.
 
 ## What's proved
 
+These rules are proved of the game's own records. Reading what you type, choosing which lines to
+refuse, and all that's printed, the closing score included, are only tested.
+
 The ice:
 - Ice only melts once it has taken up the heat that brings it to 0°C, and then 334 kJ more for each
   kilogram. Nothing but heat makes water. How much heat reaches each piece is only tested.
@@ -93,10 +96,10 @@ The guests, tours included:
 - Body heat is only counted in rooms that are let, and in safe bars with a safe way out. Where it
   goes from there is only tested.
 - After `next`, every booked party checks out once, with one review and one bill, and the purse gets
-  the bills less the upkeep and the damages. A bill is the offer, a quarter more if all of the
-  party's rooms were suites, and 150 kr a guest for each night at the bar, unless it's refunded.
-  Counting the nights at the bar, listing the rooms between its first and its last, and the upkeep
-  are only tested.
+  the bills less the upkeep and the damages. Working out the upkeep is only tested.
+- Unless it's refunded, a party pays its offer, a quarter more if all of its rooms were suites, and
+  150 kr a guest for each night at the bar. Counting those nights is only tested, and so is keeping
+  track of every room of a party that's moved more than once.
 - A party is refunded just when it has had fewer than seven nights, and one that keeps a room all
   week has had seven. Counting the nights of a party that leaves for town is only tested.
 - A move never makes a party's room cost more than the one that it was booked into.
@@ -107,25 +110,27 @@ The promises:
   Counting the rooms that you may promise is only tested.
 - A promise stays as it was made until it's released, the season ends or its week begins. When its
   week begins, it becomes one tour on the list of enquiries, whose offer is its price.
-- A week settles each of its tours and releases once. A tour's promise is kept just when the party
-  with its number has had seven nights, and otherwise costs its whole price. That no other enquiry
-  has that number is only tested.
+- A week settles each of its tours and releases once. A tour's promise is kept just when its family
+  has had seven nights, and otherwise costs its whole price. The family is known by its enquiry's
+  number, and that no two enquiries share a number is only tested.
 - The last week also breaks every later promise, at its whole price, so that none is left. The purse
   pays just these damages.
 
 The commands:
 - A line that's refused changes nothing, not even what `undo` can take back. Nor do `forecast`,
-  `agency`, `plan` and `help`. Which lines are refused is only tested.
+  `agency`, `plan` and `help`.
 - `undo` restores the game as it was before the latest order, and can't turn back the date or the
   score.
 - A room that's closed when a week ends stays closed, whatever you type. (`undo` can take back this
   week's `close`, and in midwinter you can quarry a room and build a new one.)
-- Once the hotel is open, `next` plays one week, and changes the game in no other way. How long a
-  week lasts is only tested.
+- Once the hotel is open, `next` plays one week, and changes the game in no other way. The calendar
+  is only tested: that a week lasts seven days, and that no week is skipped or repeated, so that
+  each promised week comes when it should.
 - A week that's played ends the season just when it leaves no bedroom or suite open.
-- Once the hotel is open, `quit` ends the season and empties every room. It breaks this week's tours
-  and every later promise at their whole price, and the purse pays for just those and this week's
-  releases. The building, its ice, the date and the rest of the score stay exactly as they were.
+- Once the hotel is open, `quit` ends the season and empties every room. The building, its ice and
+  the date stay exactly as they were, and so does the score, apart from damages.
+- Quitting costs the whole price of this week's tours and of every later promise, plus what you owe
+  for this week's releases, and nothing else.
 
 ## What's only tested
 
