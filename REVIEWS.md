@@ -32,8 +32,8 @@ a score. All use `--seed 7`, and begin with `sample` and `next`.
    `next`s and `book all`, `forecast` says "2 kept, 0 broken", and `quit` then charges 108,000 kr,
    though the ticket says only that this week's bookings "are called off".
 2. **Should the game show what the season's end is about to cost?** After `promise 18 6` and eleven
-   `next`s, `forecast` shows the rooms being condemned, and no damages. `next` then ends the season
-   and charges 3,060,000 kr, of which a `release` would have saved half. Likewise, after
+   `next`s, `forecast` shows five of the six bedrooms condemned, and no damages. `next` then takes all
+   six, and charges 3,060,000 kr, of which a `release` would have saved half. Likewise, after
    `promise 13 6`, `close all` warns that `next` will end the season, but not of the 1,080,000 kr.
 3. **Should the end of input show the score?** Ctrl-D in mid-season prints no score and no seed, and
    nothing is saved. The ticket asks for just that, but it loses the evening that `quit` now keeps.
