@@ -37,3 +37,46 @@ a score. All use `--seed 7`, and begin with `sample` and `next`.
    `promise 13 6`, `close all` warns that `next` will end the season, but not of the 1,080,000 kr.
 3. **Should the end of input show the score?** Ctrl-D in mid-season prints no score and no seed, and
    nothing is saved. The ticket asks for just that, but it loses the evening that `quit` now keeps.
+
+## 8 January 2027, at 5e1f065 (a second look: heat, reviews and late spring)
+
+No bug was found. The three questions above are still open.
+
+### What was tried
+All of this was on the built program.
+- 782 seasons (10,065 weeks) in random hotels, beside a model of the heat in another language. The
+  melt and the guests' share of it agreed to within 2 liters a week, as did each room's drip.
+  Thicknesses, night temperatures and condemned rooms all matched, and so did the floor plan's walls,
+  roofs and "NO EXIT". The hotels included thin snow, and closed rooms whose walls had melted away.
+- The stars, room and topic of those seasons' 19,072 reviews, and the reputation after each week.
+  Every comment that has a topic came up.
+- 1,592 weeks that turned out just as forecast. `forecast` gave the same drip table and news as `next`.
+- 2,000 seasons played to last as long as possible. 1,324 got past week 17, and the longest ended on
+  15 June, in week 20. Also a tour in week 18, the agency after its last week, and `quit` in week 19.
+- One hotel built in two orders, on 100 seeds, which made no difference to the drip tables or news.
+- A game at a terminal with no `--seed`, and then a replay from the seed that it printed. Standard
+  input closed or a folder, and output to a full disk.
+
+The model takes its rules and constants from the code, since the spec gives none, though it works out
+the sun's bearing another way. So it would catch a slip, but not a badly chosen rule.
+
+### For the owner to decide
+Nothing rules these out, so they aren't counted as bugs. Both use `--seed 7`, and begin with
+`build hall b2 f2`, `build bed a2 c2 g2`, `door b2`, `door f2`, `patch a2 c2 f2 g2 70`, `next`,
+`promise 10 1` and nine more `next`s.
+
+1. **When two parties must move in the same hour, who gets the last free room?** Today it depends on
+   the order in which the bookings were typed, which nothing shows or explains. After `book 9 a2`,
+   `book 1 c2`, `next`, the hall B2 is condemned, Tour 9 moves to G2, and the purse is -46,000 kr.
+   With the two bookings swapped, the plan is the same, but Novak gets G2, the tour is bused, and the
+   purse is -129,100 kr. So it is after `book 9 a2`, `book 1 c2`, `book 9 a2`, where just repeating a
+   booking costs 83,100 kr. The order that `book all` uses, tours first, would keep the promise.
+2. **Should the drip report show the store, and should the store melt so fast?** Week 9 says that
+   49,362 liters melted, but its rows add up to 21,195. Another 28,166 came from the store, which
+   lost 19% of its ice that week, while the walls, out in the sun with no snow, lost 15%. The ice
+   account is right. But the welcome says that spare ice "stays in the store for patching", and neither
+   `help` nor README.md's rules of play warn that it melts there.
+
+Two oddities of wording cost nothing. A party that's bused because it lost its way out may write "Our
+room is now a pond" of a room that's still open (22 of the reviews). And on the sample's 45 cm walls,
+`patch all 30` says "The ice there is already 30 cm thick."
