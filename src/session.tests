@@ -627,3 +627,32 @@ test "quit breaks this week's tours, booked or not, and later promises, and pays
     "\nPromises: 0 kept, 4 broken, 129,000 kr in damages.\nYou leave with {left.with_commas()} kr "
   )
 }
+
+// It's week 10, and the hall B2 is about to strand A2 and C2. That leaves G2 to move to.
+fn one_room_for_two() -> Session {
+  layout = ["build hall b2 f2", "build bed a2 c2 g2", "door b2", "door f2", "patch a2 c2 f2 g2 70"]
+  var session = after(layout + ["next", "promise 10 1"])
+  wait_for_week(edit session, 10, patch: "")
+  session
+}
+
+test "the last room goes to a tour, or else to the best offer, or else to the lowest number" {
+  (bookings, moved, bused, purse) = each(
+    ("book 1 c2\nbook 9 a2", "Tour 9 has to move from A2", "Novak has to leave C2", -46_000),
+    ("book 9 a2\nbook 1 c2", "Tour 9 has to move from A2", "Novak has to leave C2", -46_000),
+    (
+      "book 9 c2\nbook 6 a2\nbook 9 c2",
+      "Tour 9 has to move from C2",
+      "Silva has to leave A2",
+      -46_000,
+    ),
+    ("book 2 a2\nbook 5 c2", "Haddad has to move from C2", "Ulrich has to leave A2", -127_600),
+    ("book 8 a2\nbook 4 c2", "Park has to move from C2", "Okafor has to leave A2", -111_700),
+  )
+  var session = one_room_for_two()
+  for line in bookings.lines() { _ = session.respond(line) }
+  expect reply_to(edit session, "next").contains(
+    "! 9 April: {moved} to G2.\n! 9 April: {bused}, and is bused to town with a refund.\n"
+  )
+  expect session.game.kronor == purse
+}
