@@ -53,6 +53,7 @@ pub type Ledger {
   pub readonly settled: Tally = Tally {},
 }
   claim @releases.kept == 0
+  claim every tour in @tours { tour.is_tour }
 
 pub fn Ledger.new() -> Ledger { Ledger {} }
 
@@ -186,7 +187,14 @@ pub fn Ledger.send_tours(edit self, week: Int, edit enquiries: List<Party>) {
       == (old @tours).map(tour => tour.offer) + due[..at].map(one => one.price)
 
     number = enquiries.size + 1
-    tour = Party { number, name: "Tour {number}", kind: :family, offer: promise.price }
+    tour = Party {
+      number,
+      name: "Tour {number}",
+      kind: :family,
+      offer: promise.price,
+      is_tour: true,
+    }
+
     enquiries.push(tour)
     @tours.push(tour)
   }

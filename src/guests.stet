@@ -14,7 +14,13 @@ pub table Kind | title: Str     | people: Int | gear_watts: Int | rate: Int | wi
 }
 
 // `number` is the party's place in this week's list of enquiries, from 1.
-pub data Party { number: Int, name: Text, kind: Kind, offer: Int }
+pub data Party { number: Int, name: Text, kind: Kind, offer: Int, is_tour: Bool = false }
+
+// Tours go first and then the others, each by best offer and then by lowest number.
+pub spec fn Party.goes_before(self, other: Party) -> Bool {
+  if @is_tour != other.is_tour { return @is_tour }
+  @offer > other.offer or (@offer == other.offer and @number < other.number)
+}
 
 // A body, with its hot drinks and wet boots.
 const watts_per_person = 350

@@ -56,6 +56,7 @@ pub fn Books.tours(self, now: Int, others: Int) -> List<Party> {
       name: "Tour {others + i + 1}",
       kind: :family,
       offer,
+      is_tour: true,
     })
   }
 

@@ -85,8 +85,9 @@ fn Outcome.inspect(edit self) {
     }
   }
 
-  leaving = @guests.filter(guest => not guest.is_in_town and not @has_way_out(guest.room))
-  for guest in leaving {
+  var leaving = @guests.filter(guest => not guest.is_in_town and not @has_way_out(guest.room))
+  while next_in_turn(leaving) is some(guest) {
+    leaving.retain(other => other != guest)
     @guests.retain(other => other != guest)
     if guest.nights == 7 {
       @guests.push(Guest { ..guest, is_in_town: true })
@@ -110,6 +111,13 @@ fn Outcome.inspect(edit self) {
       none => Guest { ..guest, is_in_town: true, was_bused: true }
     })
   }
+}
+
+fn next_in_turn(waiting: [Guest]) -> Guest? {
+  tours = waiting.filter(guest => guest.party.name.starts_with("Tour"))
+  group = if tours.is_empty() { waiting } else { tours[..] }
+  best_offer = try group.map(guest => guest.party.offer).max()
+  group.filter(guest => guest.party.offer == best_offer).min_by(guest => guest.party.number)
 }
 
 fn Outcome.is_suite(self, spot: Spot) -> Bool { @site.rooms.get(spot)?.kind == :suite }

@@ -249,6 +249,16 @@ fn melt_and_rehouse(edit inn: Hotel, air: Air, outdoors: Outdoors, edit log: Log
   claim keeps_nights(old log.visits, log.visits)
   claim reopens_nothing(old inn.building, inn.building) and has_only_safe_rooms(inn.building)
 
+  // Those who must leave take turns, and nobody has one ahead of a party that goes before them.
+  claim before rehouse(party: later) {
+    every rehouse(party: earlier) returned _ { not later.goes_before(earlier) }
+  }
+
+  // Nobody is put out of a fit room.
+  claim every spot, stay in old inn.stays {
+    if hotel.is_fit_to_let(inn.building, spot) { inn.stays.get(spot)?.party == stay.party }
+  }
+
   displaced = inn.alter((edit site) => {
     heat.pass_hour(edit site, air, outdoors)
     condemn_unsafe_rooms(edit site, edit log)

@@ -1,5 +1,8 @@
+import random { Rng }
 import ./building { Vent }
 import ./fixtures { at, drawn, melt_to }
+import ./guests { Kind }
+import ./plain_week
 
 const frost = Weather { celsius: -12, sky: :overcast }
 const thaw = Weather { celsius: 3, sky: :clear }
@@ -98,4 +101,57 @@ test "a party whose room lasts until 8 on its last morning checks out early, and
   for hour in 8..12 {
     expect by_hour.get(hour) == :checked_out_early(stags(), at("a1"))
   }
+}
+
+// A hall in the west is about to strand the bedrooms beyond it, and the east has two rooms that may
+// be free. There are three bars, since thirds of a party's heat don't come out even.
+fn crowded_hotel(edit rng: Rng) -> Hotel {
+  var site = drawn(["bbbb bs", "Whhh rr", "     rS"])
+  melt_to(edit site, at(["a2", "b2", "c2"][rng.below(3)]).roof(), rng.between(2_000, 3_200))
+  var inn = Hotel(site)
+  for number, room in rng.sample(inn.free_rooms(), rng.between(3, 6)) {
+    is_tour = rng.chance(0.4)
+    party = Party {
+      number,
+      name: if is_tour { "Tour {number}" } else { "Berg" },
+      kind: if is_tour { :family } else { Kind.all[rng.below(Kind.all.size)] },
+      offer: 1_000 * rng.between(1, 3),
+      is_tour,
+    }
+
+    inn.check_in(party, room)
+  }
+
+  inn
+}
+
+test "the same parties in the same rooms give the same week, in any order of booking" (seed: Int) {
+  var rng = random.new(seed), inn = crowded_hotel(edit rng), rebooked = Hotel(inn.building)
+  var bookings = inn.stays.map((room, stay) => (room, stay.party))
+  rng.shuffle(edit bookings)
+  for (room, party) in bookings { rebooked.check_in(party, room) }
+  for hour in 0..24 { expect body_heat(rebooked, hour) == body_heat(inn, hour) }
+  expect run(edit rebooked, 70, thaw) == run(edit inn, 70, thaw)
+}
+
+test "parties that must leave in the same hour take the turns that the plain model gives them" {
+  var contests = 0, early_checkouts = 0
+  for seed in 0..200 {
+    var rng = random.new(seed), inn = crowded_hotel(edit rng)
+    model = plain_week.run(inn, 70, thaw)
+    turns = model.guests.filter(guest => guest.moves > 0 or guest.is_in_town)
+    news = turns.map(guest => {
+      from = inn.room_of(guest.party.number) else panic("they were booked")
+      if guest.was_bused { return Incident.sent_to_town(guest.party, from) }
+      if guest.is_in_town { return Incident.checked_out_early(guest.party, from) }
+      Incident.moved(guest.party, from, guest.room)
+    })
+
+    incidents = run(edit inn, 70, thaw).incidents.map(entry => entry.1)
+    expect incidents.filter(incident => incident is not :condemned(_, _)) == news
+    if turns.any(guest => guest.moves > 0) and turns.any(guest => guest.was_bused) { contests += 1 }
+    if news.count(incident => incident is :checked_out_early(_, _)) > 1 { early_checkouts += 1 }
+  }
+
+  expect contests > 0 and early_checkouts > 0
 }
