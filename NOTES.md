@@ -18,6 +18,7 @@
 12. No promise puts a guest in a room that's unsafe, has no safe way out or is already let.
 13. The purse changes only when a week ends.
 14. With no promises, the agency makes no difference to a season, but for the line that announces it.
+15. The same parties in the same rooms give the same week, in whatever order I booked them.
 
 ## Other rules
 - A room is unsafe if a wall or its roof is under 20 cm. Cold, drips and stale air only cost stars.
@@ -35,7 +36,8 @@
 - An order that makes a booked room unusable puts its party back on the list.
 - `book all` takes the tours and then the others, each by best offer and then by number. Unless you name the room, suites are kept for honeymoons and critics while other rooms are free, and the sturdiest room goes first.
 - Guests are out from 10 to 16 o'clock, and spread over the usable bars from 16 to 20. They pay for a night at the bar if one is usable at 18.
-- A party that has to leave its room before it has had seven nights gets the sturdiest free one.
+- A party that has to leave its room before it has had seven nights gets the sturdiest free one. Nobody is put out of a fit room to house it.
+- The news of parties that leave their rooms in the same hour comes in the order of their turns.
 - A party that's moved reviews its last room, as if it had been there all week, and takes a star off for the move.
 - There's no upkeep for a week in which the last bedroom closes before the first midnight.
 - A party that checks out early reviews its last room as one that stayed until noon would. Leaving early costs no star.

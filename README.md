@@ -36,6 +36,8 @@ every command. After `next` come the guest book, the drip report and the new flo
 - A party that loses its room or its way out is moved, or else bused to town with a full refund. But
   once it has had its seventh night, at 8 on its last morning, it checks out early and pays its
   whole bill, bar included.
+- Parties that must leave in the same hour take turns at the free rooms: tours first and then the
+  others, each by best offer and then by lowest number.
 - The season ends when the last bedroom closes. To see May, saw up one wing to patch another.
 - Once the hotel is open, you can `quit` to walk away, and see your score and the seed. That ends
   the week and the season at once. Nothing more melts, there's no upkeep for the week, and its

@@ -22,6 +22,9 @@ pub spec fn Party.goes_before(self, other: Party) -> Bool {
   @offer > other.offer or (@offer == other.offer and @number < other.number)
 }
 
+// The party with the lower rank has first claim on a room.
+pub fn Party.rank(self) -> (Bool, Int, Int) { (not @is_tour, -@offer, @number) }
+
 // A body, with its hot drinks and wet boots.
 const watts_per_person = 350
 

@@ -268,7 +268,7 @@ fn book_best_offers(edit game: Season) -> Text {
   if waiting.is_empty() { refuse("Nobody is waiting for a room.") }
   free_rooms = game.hotel.free_rooms().size
   if free_rooms == 0 { refuse("There's no room free.") }
-  best = waiting.sorted_by(party => (not game.ledger.tours.has(party), -party.offer))
+  best = waiting.sorted_by(party => party.rank())
   best.first_items(free_rooms).map(party => book_anywhere(edit game, party)).join("\n")
 }
 

@@ -61,9 +61,10 @@ fn Outcome.spend_hour(edit self, hour: Int) -> Map<Spot, F64> {
     if hour == 18 and not bars.is_empty() { guest.bar_nights += 1 }
     given_off = F64(350 * guest.party.kind.people + guest.party.kind.gear_watts)
     if bars.is_empty() { watts[guest.room] = given_off }
-    for bar in bars { watts.get_or_insert(bar, 0.0) += given_off / F64(bars.size) }
+    for bar in bars { watts.get_or_insert(bar, 0.0) += given_off }
   }
 
+  for bar in bars { watts.get_or_insert(bar, 0.0) /= F64(bars.size) }
   watts
 }
 

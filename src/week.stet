@@ -194,11 +194,12 @@ fn body_heat(inn: Hotel, hour: Int) -> Map<Spot, F64> {
   var watts = Map<Spot, F64>()
   if 10 <= hour < 16 { return watts }
   bars = if 16 <= hour < 20 { usable_bars(inn.building) } else { [] }
-  for room, stay in inn.stays {
-    places = if bars.is_empty() { [room] } else { bars }
-    for place in places {
-      watts.get_or_insert(place, 0.0) += F64(stay.party.kind.watts()) / F64(places.size)
-    }
+  if bars.is_empty() {
+    for room, stay in inn.stays { watts[room] = F64(stay.party.kind.watts()) }
+  } else {
+    // A sum of floats would depend on the order of booking, so this adds whole watts.
+    total = inn.stays.values().sum(stay => stay.party.kind.watts())
+    for bar in bars { watts[bar] = F64(total) / F64(bars.size) }
   }
 
   watts
@@ -259,11 +260,12 @@ fn melt_and_rehouse(edit inn: Hotel, air: Air, outdoors: Outdoors, edit log: Log
     if hotel.is_fit_to_let(inn.building, spot) { inn.stays.get(spot)?.party == stay.party }
   }
 
-  displaced = inn.alter((edit site) => {
+  var displaced = inn.alter((edit site) => {
     heat.pass_hour(edit site, air, outdoors)
     condemn_unsafe_rooms(edit site, edit log)
   })
 
+  displaced.sort_by(((_, party)) => party.rank())
   for at, (from, party) in displaced {
     invariant has_same_bookings(old log.visits, log.visits)
     invariant keeps_nights(old log.visits, log.visits)

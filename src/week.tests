@@ -107,7 +107,7 @@ test "a party whose room lasts until 8 on its last morning checks out early, and
 // be free. There are three bars, since thirds of a party's heat don't come out even.
 fn crowded_hotel(edit rng: Rng) -> Hotel {
   var site = drawn(["bbbb bs", "Whhh rr", "     rS"])
-  melt_to(edit site, at(["a2", "b2", "c2"][rng.below(3)]).roof(), rng.between(2_000, 3_200))
+  melt_to(edit site, at(["a2", "b2", "c2"][rng.below(3)]).roof(), rng.between(2_000, 3_500))
   var inn = Hotel(site)
   for number, room in rng.sample(inn.free_rooms(), rng.between(3, 6)) {
     is_tour = rng.chance(0.4)
