@@ -166,8 +166,9 @@ fn quit_after(input: Str, seed: Int = 7) -> Text {
 test "quit says that it shows the score, and does so once the hotel is open" with scenarios {
   scenarios.run(main, autostart: false, () => {
     input = "sample\nnext\nquit now\n"
-    expect play("help\n").contains("  walk away, and see your score\n")
-    expect play(input).ends_with("\nTry: quit   (walk away, and see your score)\n\n")
+    expect play("help\n").contains("  walk away, pay for promises, and see your score\n")
+    expect play(input)
+      .ends_with("\nTry: quit   (walk away, pay for promises, and see your score)\n\n")
     closing = quit_after(input)
     expect closing.starts_with("══ You walked away on 1 February {"═".repeat(43)}\n")
     expect closing.contains("""

@@ -597,23 +597,50 @@ test "a release in the season's last week is paid for once, at half price" {
     .contains("\nPromises: 0 kept, 3 broken, 591,000 kr in damages.\nYou leave with -591,000 kr ")
 }
 
-test "a forecast ends with the week's tours and releases, and settles none of them" {
+test "a forecast counts the week's tours and releases, and settles none of them" {
   var session = overbooked()
   expect reply_to(edit session, "forecast")
     .ends_with("the week.\nPromises: 0 kept, 2 broken, 108,000 kr in damages.")
   expect session == overbooked()
   for line in ["book all", "promise 11 1"] { _ = session.respond(line) }
   expect reply_to(edit session, "forecast")
-    .ends_with("\nPromises: 1 kept, 1 broken, 54,000 kr in damages.")
+    .ends_with("\nPromises: 1 kept, 1 broken, 54,000 kr in damages.\n{if_it_ends} 9,000 kr.")
   _ = session.respond("release 11 1")
   expect reply_to(edit session, "forecast")
     .ends_with("\nPromises: 1 kept, 2 broken, 58,500 kr in damages.")
 }
 
-test "a forecast says nothing of promises for later weeks" {
+const if_it_ends = "If the season ends this week, promises for later weeks will cost"
+const no_bedroom_left = "No bedroom is left, so next will end the season. You can still undo."
+
+test "a forecast warns of promises for later weeks, even if every room lasts" {
   var session = bed_and_suite()
-  _ = session.respond("promise 13 1")
   expect reply_to(edit session, "forecast").ends_with("Every room lasts the week.")
+  _ = session.respond("promise 13 1")
+  expect reply_to(edit session, "forecast")
+    .ends_with("Every room lasts the week.\n{if_it_ends} 180,000 kr.")
+}
+
+test "a forecast says what the season's end would cost, in time to release" {
+  var session = after(["build hall d3", "build bed c3", "door d3", "next", "promise 18 1"])
+  wait_for_week(edit session, 10, patch: "")
+  expect reply_to(edit session, "forecast").ends_with("\n{if_it_ends} 510,000 kr.")
+  _ = session.respond("promise 12 1")
+  expect reply_to(edit session, "forecast").ends_with("\n{if_it_ends} 534,000 kr.")
+  _ = session.respond("release 18 1")
+  expect reply_to(edit session, "forecast")
+    .ends_with(" 255,000 kr in damages.\n{if_it_ends} 24,000 kr.")
+  expect reply_to(edit session, "next").contains(" 279,000 kr in damages.\nYou leave with ")
+}
+
+test "so does the warning that no bedroom is left, but never a refusal" {
+  var session = after(["sample", "next", "promise 13 6"])
+  expect reply_to(edit session, "close all")
+    .ends_with("\n{no_bedroom_left}\n{if_it_ends} 1,080,000 kr.")
+  expect session.respond("forecast") == "There's no bedroom."
+  expect reply_to(edit session, "release 13 2")
+    .ends_with("\n{no_bedroom_left}\n{if_it_ends} 720,000 kr.")
+  expect reply_to(edit session, "release 13 4").ends_with("\n{no_bedroom_left}")
 }
 
 test "quit breaks this week's tours, booked or not, and later promises, and pays for releases" {
