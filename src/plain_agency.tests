@@ -47,6 +47,15 @@ pub fn Books.reminder(self, now: Int) -> Text {
   if parts.is_empty() { "" } else { "Rooms promised: {parts.join(", ")}." }
 }
 
+// Returns the line that warns of later weeks' promises, if there are any.
+pub fn Books.warning(self, now: Int) -> List<Text> {
+  var prices = List<Int>()
+  for week in now + 1..19 { prices += @of_week(week) }
+  if prices.is_empty() { return [] }
+  cost = prices.sum().with_commas()
+  ["If the season ends this week, promises for later weeks will cost {cost} kr."]
+}
+
 // Returns the tours that follow this many other enquiries.
 pub fn Books.tours(self, now: Int, others: Int) -> List<Party> {
   var tours = List<Party>()

@@ -227,6 +227,17 @@ fn check_quitting(take session: Session, take books: Books) {
   )
 }
 
+// Checks what the player would be told now of the cost of the season's end.
+fn check_warnings(take session: Session, books: Books) {
+  for line in ["forecast", "close all", "forecast", "close all"] {
+    reply = reply_to(edit session, line)
+    is_refused = reply is "There's no bedroom." | "There's no open room there."
+    expected: List<Text> = if is_refused { [] } else { books.warning(session.game.week + 1) }
+    expect reply.count("If the season ends") == expected.size
+    expect expected.all(warning => reply.ends_with("\n{warning}"))
+  }
+}
+
 // Types `next`, and checks the building, the guests and the money. Returns the week's guests.
 fn play_week_with(edit session: Session, edit books: Books) -> List<Guest> {
   before = copy session.game
@@ -281,6 +292,7 @@ test "whatever the player does, rooms and guests are safe, bills are right, and 
     _ = session.respond("book all")
     if weeks.get(session.game.week) is some(moves) { make_moves(edit session, edit books, moves) }
     check_quitting(session, books)
+    check_warnings(session, books)
     _ = play_week_with(edit session, edit books)
   }
 }
@@ -304,6 +316,7 @@ test "the same holds for a player who deals with the agency every week" {
 
       make_moves(edit session, edit books, moves)
       check_quitting(session, books)
+      check_warnings(session, books)
       releases += books.released.size
       guests = play_week_with(edit session, edit books)
       tours += guests.filter(guest => guest.party.name.starts_with("Tour"))
