@@ -50,6 +50,7 @@
 - "Rooms promised:" is one line, even if it's wider than 80 columns.
 - Tours join the end of the enquiries in the order promised, and each is named for its number there. One that's never booked writes no review.
 - The weekly "Promises:" line, and the forecast's, count that week's tours and releases. Promises that the season's end breaks are only in the closing's line.
+- "If the season ends this week" ends every forecast, even if every room lasts, and follows every "No bedroom is left". It sums the whole prices of later weeks' promises, without this week's tours or what I've released. It's left out if there are none, and a refusal never has it.
 - If I quit, or give up the last bedroom myself, that week has no report, so its tours and releases are only in the closing's line too.
 - The weather depends on the seed alone. A week is within 2°C of its forecast, and its sky may differ.
 - The end of input stops the program, and prints nothing: no closing, and no score. Nothing is saved.

@@ -67,7 +67,8 @@ week 1, and 15,000 kr if you wait until week 12.
   already released still costs half.
 - Damages are paid when the week ends, even if that takes the purse below zero. Until then, `undo`
   takes back a promise or a release. `forecast` shows the damages for this week's tours and
-  releases, but not what the end of the season would add.
+  releases, and then what promises for later weeks will cost if the season ends this week. You're
+  also told that cost when an order leaves you with no bedroom.
 
 ## What's proved
 

@@ -228,9 +228,12 @@ pub fn Ledger.settle_week(edit self, visits: Map<Int, Visit>) -> Tally {
   tally
 }
 
+// What the promises for later weeks will cost, if the season ends this week.
+pub fn Ledger.cost_of_the_rest(self) -> Int { @ahead.sum(promise => promise.price) }
+
 // Breaks the promises for later weeks, when the season ends. Returns the damages.
 pub fn Ledger.break_the_rest(edit self) -> Int {
-  damages = @ahead.sum(promise => promise.price)
+  damages = @cost_of_the_rest()
   @settled.add(Tally { broken: @ahead.size, damages })
   @ahead.clear()
   damages

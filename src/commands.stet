@@ -28,7 +28,7 @@ table Verb | usage: Str                    | meaning: Str {
   undo     | "undo"                        | "take back an order from this week"
   plan     | "plan"                        | "show the floor plan and the bookings"
   help     | "help"                        | "show this"
-  quit     | "quit"                        | "walk away, and see your score"
+  quit     | "quit"                        | "walk away, pay for promises, and see your score"
 }
 
 pub fn help() -> Text {

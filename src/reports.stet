@@ -102,7 +102,7 @@ pub fn forecast(log: Log, ledger: Ledger) -> Text {
   """
     If the week is {describe(log.weather)} (it may be 2° off, and the sky may change):
     {drip_table(log)}
-    {trouble}{promises_line(ledger.week_tally(log.visits))}
+    {trouble}{promises_line(ledger.week_tally(log.visits))}{season_end_line(ledger)}
     """
 }
 
@@ -110,6 +110,13 @@ pub fn forecast(log: Log, ledger: Ledger) -> Text {
 fn promises_line(tally: Tally) -> Text {
   if tally.kept + tally.broken == 0 { return "" }
   "\nPromises: {tally.kept} kept, {tally.broken} broken, {kronor(tally.damages)} in damages."
+}
+
+// Returns a line to put after another, or nothing if no room is promised for a later week.
+pub fn season_end_line(ledger: Ledger) -> Text {
+  if ledger.ahead.is_empty() { return "" }
+  cost = kronor(ledger.cost_of_the_rest())
+  "\nIf the season ends this week, promises for later weeks will cost {cost}."
 }
 
 fn comment(checkout: Checkout) -> Text {

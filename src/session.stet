@@ -146,6 +146,7 @@ fn Session.give(edit self, order: Order) -> Text {
   if @game.phase == :building { return "{reports.briefing(@game)}\n\n{reply}" }
   if week.has_open_bedroom(@game.hotel.building) { return reply }
   "{reply}\nNo bedroom is left, so next will end the season. You can still undo."
+    + reports.season_end_line(@game.ledger)
 }
 
 fn Session.advance(edit self) -> Text {
