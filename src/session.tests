@@ -668,11 +668,11 @@ test "quit breaks this week's tours, booked or not, and later promises, and pays
   )
 }
 
-// It's week 10, and the hall B2 is about to strand A2 and C2. That leaves G2 to move to.
-fn one_room_for_two() -> Session {
+// In week 10, the hall B2 strands A2 and C2. That leaves G2 to move to.
+fn two_wings(week_number: Int) -> Session {
   layout = ["build hall b2 f2", "build bed a2 c2 g2", "door b2", "door f2", "patch a2 c2 f2 g2 70"]
   var session = after(layout + ["next", "promise 10 1"])
-  wait_for_week(edit session, 10, patch: "")
+  wait_for_week(edit session, week_number, patch: "")
   session
 }
 
@@ -689,10 +689,32 @@ test "the last room goes to a tour, or else to the best offer, or else to the lo
     ("book 2 a2\nbook 5 c2", "Haddad has to move from C2", "Ulrich has to leave A2", -127_600),
     ("book 8 a2\nbook 4 c2", "Park has to move from C2", "Okafor has to leave A2", -111_700),
   )
-  var session = one_room_for_two()
+  var session = two_wings(10)
   for line in bookings.lines() { _ = session.respond(line) }
   expect reply_to(edit session, "next").contains(
     "! 9 April: {moved} to G2.\n! 9 April: {bused}, and is bused to town with a refund.\n"
   )
   expect session.game.kronor == purse
+}
+
+test "the drip report says what melted in the store" {
+  var session = two_wings(9)
+  expect reply_to(edit session, "next").contains("""
+    Also melted: 28,166 liters in the store, 0 in rooms already closed.
+    49,362 liters of ice melted
+    """)
+}
+
+test "the drip report and the forecast say what melted in rooms that had closed" {
+  var session = after(["sample", "next"])
+  expect not reply_to(edit session, "forecast").contains("Also melted")
+  wait_for_week(edit session, 9, patch: "")
+  _ = session.respond("close b3 f3")
+  expect reply_to(edit session, "next")
+    .contains("\nAlso melted: 23,043 liters in the store, 216 in rooms already closed.\n")
+  _ = session.respond("patch all 70")
+  expect reply_to(edit session, "forecast")
+    .contains("\nAlso melted: 0 liters in the store, 91 in rooms already closed.\n")
+  expect reply_to(edit session, "next")
+    .contains("\nAlso melted: 0 liters in the store, 1,458 in rooms already closed.\n")
 }
