@@ -209,6 +209,44 @@ fn check_news(news: Str, week: Outcome) {
   }
 }
 
+// A drip table's rows and the line under them account for all the ice that melted.
+fn check_drips(report: Str, before: Building, later: Building) {
+  slabs = before.rooms.keys().flat_map(spot => copy spot.slabs()[..])
+  in_store = before.ice.store.kilograms - later.ice.store.kilograms
+  in_closed_rooms = before.rooms.keys().filter(spot => not before.is_open(spot)).sum(spot => {
+    spot.slabs().sum(slab => {
+      lost = before.ice.piece(slab).kilograms - later.ice.piece(slab).kilograms
+      lost / slabs.count(other => other == slab)
+    })
+  })
+
+  lines = report.lines()
+  header = lines.find_where(line => line.starts_with("Room  Vent")) else panic("it has a table")
+  end = header + 1 + before.open_spots().size
+  if in_store + in_closed_rooms == 0 {
+    expect not report.contains("Also melted")
+  } else {
+    expect lines[end]
+      == "Also melted: {in_store.with_commas()} liters in the store, {in_closed_rooms.with_commas()} in rooms already closed."
+  }
+
+  in_rows = lines[header + 1..end].sum(row => {
+    row.replace(",", "").words().filter_map(word => word.to_int())[0]
+  })
+
+  missing = later.ice.water - before.ice.water - (in_rows + in_store + in_closed_rooms)
+  shared_walls = slabs.size - Set.of(slabs).size
+  expect 0 <= missing <= shared_walls
+}
+
+// Checks the drips in the forecast that the player would get now, if there is one.
+fn check_forecast(take session: Session) {
+  game = copy session.game
+  if not week.has_open_bedroom(game.hotel.building) { return }
+  later = plain_week.run(game.hotel, game.today, game.forecast()).site
+  check_drips(reply_to(edit session, "forecast"), game.hotel.building, later)
+}
+
 // Checks the closing that the player would get by typing `quit` now.
 fn check_quitting(take session: Session, take books: Books) {
   before = copy session.game
@@ -250,6 +288,7 @@ fn play_week_with(edit session: Session, edit books: Books) -> List<Guest> {
   week = plain_week.run(before.hotel, before.today, weather.of_week(before.seed, before.week).1)
   expect later.hotel.building == week.site and later.hotel.stays.is_empty()
   check_news(news, week)
+  if news.starts_with("The week turned out") { check_drips(news, before.hotel.building, week.site) }
 
   takings = week.guests.sum(guest => week.bill(guest))
   upkeep = if later.today > before.today {
@@ -293,6 +332,7 @@ test "whatever the player does, rooms and guests are safe, bills are right, and 
     if weeks.get(session.game.week) is some(moves) { make_moves(edit session, edit books, moves) }
     check_quitting(session, books)
     check_warnings(session, books)
+    check_forecast(session)
     _ = play_week_with(edit session, edit books)
   }
 }
@@ -317,6 +357,7 @@ test "the same holds for a player who deals with the agency every week" {
       make_moves(edit session, edit books, moves)
       check_quitting(session, books)
       check_warnings(session, books)
+      check_forecast(session)
       releases += books.released.size
       guests = play_week_with(edit session, edit books)
       tours += guests.filter(guest => guest.party.name.starts_with("Tour"))
