@@ -19,6 +19,7 @@
 13. The purse changes only when a week ends.
 14. With no promises, the agency makes no difference to a season, but for the line that announces it.
 15. The same parties in the same rooms give the same week, in whatever order I booked them.
+16. A drip report's rows and its "Also melted" line add up to the week's melt, short by at most a liter for each shared wall.
 
 ## Other rules
 - A room is unsafe if a wall or its roof is under 20 cm. Cold, drips and stale air only cost stars.
@@ -29,6 +30,7 @@
 - A wing is a fixed part of the plot: north, south, east, west or middle.
 - "The last room" is the last bedroom or suite. Halls and bars don't keep the season going.
 - Each wall, roof, snowbank and store has one temperature. Water runs off, and never freezes again.
+- "Also melted" counts this week's ice, without snow, and is left out when both its numbers are 0. A room that had closed before the week was played counts as its row would: half of each shared wall, rounded down.
 - A short store goes to the thinnest walls and roofs first.
 - A door lets in outdoor air, unless it's blocked or its room has closed. Then it isn't on the plan either. A blocked door comes back when what's in its way is quarried.
 - A room's vent is shut from the moment that it's closed or condemned. `undo` of a `close` brings it back as it was. For the week in which a room is condemned, the drip report and the reviews go by the vent that I set.

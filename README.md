@@ -28,6 +28,8 @@ every command. After `next` come the guest book, the drip report and the new flo
 - Sun, bodies and lamps warm the rooms. The thinner a wall, the more heat it lets through.
 - A room is condemned when its roof or any wall is under 20 cm. A bedroom can only be let if safe
   halls or bars lead from it to a door with open ground ahead.
+- The ice in the store melts too, once the weather is mild. A line under the drip report's rows says
+  how much, and what melted in rooms that had already closed.
 - Snow keeps the sun off, and the guests' heat in. Vents help in a frost, and hurt in a thaw.
 - Offers rise with the date and with your reviews. A suite earns a quarter more, a bar earns 150 kr
   a guest a night, and every open room costs 2,000 kr a week.

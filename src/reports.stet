@@ -169,7 +169,16 @@ fn drip_table(log: Log) -> Text {
   }
 
   right: List<unicode.Align> = List.filled(7, :right)
-  unicode.format_table(rows, [:left, :left, :left] + right).trim_end()
+  unicode.format_table(rows, [:left, :left, :left] + right).trim_end() + also_melted_line(log)
+}
+
+// Returns a line to put after the table, or nothing if its rows have all the melt.
+fn also_melted_line(log: Log) -> Text {
+  in_store = log.before.ice.store.kilograms - log.after.ice.store.kilograms
+  closed = log.before.rooms.keys().filter(spot => not log.before.is_open(spot))
+  in_closed = closed.sum(spot => log.drip_liters(spot))
+  if in_store == 0 and in_closed == 0 { return "" }
+  "\nAlso melted: {in_store.with_commas()} liters in the store, {in_closed.with_commas()} in rooms already closed."
 }
 
 fn whole_degrees(celsius: F64) -> Int {
