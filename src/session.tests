@@ -759,3 +759,12 @@ test "the drip report and the forecast say what melted in rooms that had closed"
   expect reply_to(edit session, "next")
     .contains("\nAlso melted: 0 liters in the store, 1,458 in rooms already closed.\n")
 }
+
+test "a refusal to patch or pack snow doesn't understate what's there" {
+  var session = after(["sample"])
+  converse(edit session, [
+    ("patch all 30", "The ice there is already at least 30 cm thick."),
+    ("patch all", "The ice there is already at least 45 cm thick."),
+    ("snow all 10", "The snow there is already at least 10 cm deep."),
+  ])
+}
