@@ -94,3 +94,25 @@ test "the suite is kept for the honeymoon, though the stags offer more" {
   expect carry_out(edit game, :book_all).lines()
     == ["Berg (stag party) is booked into E2.", "Ito (honeymoon) is booked into C2."]
 }
+
+test "a layer is refused just when it's all at least that thick, and the refusal says no more" (
+  first: Thickness,
+  second: Thickness,
+  cm: Thickness,
+) {
+  var game = Season(1)
+  rooms = area("a1-b1")
+  _ = carry_out(edit game, :build(:hall, rooms))
+  _ = game.hotel.alter((edit site) => {
+    for i, layer in [first, second] {
+      site.patch([rooms[i]], layer)
+      site.pack_snow([rooms[i]], layer)
+    }
+  })
+
+  (thinnest_ice, thinnest_snow) = (max(min(first, second), 45), min(first, second))
+  expect refusal(game, :patch(rooms, cm))
+    == if thinnest_ice >= cm { "The ice there is already at least {cm} cm thick." } else { none }
+  expect refusal(game, :snow(rooms, cm))
+    == if thinnest_snow >= cm { "The snow there is already at least {cm} cm deep." } else { none }
+}
