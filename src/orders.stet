@@ -217,7 +217,7 @@ fn pack_snow(edit site: Building, spots: [Spot], cm: Thickness) -> Text {
   if before == 0 { refuse("There's no snow left in the heap.") }
   site.pack_snow(open_rooms(site, spots), cm)
   left = site.snow.store.kilograms
-  if left == before { refuse("The snow there is already {cm} cm deep.") }
+  if left == before { refuse("The snow there is already at least {cm} cm deep.") }
   "Packed {(before - left).with_commas()} kg of snow. {left.with_commas()} kg is in the heap."
 }
 
@@ -228,7 +228,7 @@ fn patch(edit site: Building, spots: [Spot], cm: Thickness) -> Text {
   if before == 0 { refuse("The store is empty. Quarry a room to fill it.") }
   site.patch(open_rooms(site, spots), cm)
   left = site.ice.store.kilograms
-  if left == before { refuse("The ice there is already {cm} cm thick.") }
+  if left == before { refuse("The ice there is already at least {cm} cm thick.") }
   "Patched with {(before - left).with_commas()} kg of ice. {left.with_commas()} kg is in the store."
 }
 

@@ -68,7 +68,7 @@ test "a quarried wing patches another" {
   expect game.hotel.building.ice.store.kilograms == store + 4 * 4_500
   _ = carry_out(edit game, :patch(area("west"), 65))
   expect game.hotel.building.ice.store.kilograms == store + 4 * 4_500 - 5 * 2_000
-  expect refusal(game, :patch(area("west"), 65)) == "The ice there is already 65 cm thick."
+  expect refusal(game, :patch(area("west"), 65)) == "The ice there is already at least 65 cm thick."
 }
 
 test "when rooms are short, the best offers get them" {
