@@ -768,3 +768,12 @@ test "a refusal to patch or pack snow doesn't understate what's there" {
     ("snow all 10", "The snow there is already at least 10 cm deep."),
   ])
 }
+
+test "a party that only loses its way out doesn't say that its room has melted" {
+  var session = after(["build hall d3", "build bed c3 e3", "door d3", "patch c3 e3 70", "next"], 12)
+  wait_for_week(edit session, 9, patch: "")
+  _ = session.respond("book all")
+  expect reply_to(edit session, "next")
+    .contains("Gupta, C3: \"Our holiday is now a pond. So is my suitcase.\"")
+  expect session.game.hotel.building.is_open(at("c3"))
+}
