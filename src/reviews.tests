@@ -162,6 +162,16 @@ test "whatever a guest might say of the vent, the lamps, the suite or the bar is
   for (words, is_so) in facts { expect is_so or not sayings.contains(words) }
 }
 
+test "nothing that a party might say, once it has lost its way out, turns its room to water" {
+  var site = set_up(each("bN", "sN", "bhNb"))
+  melt_to(edit site, at("b1").roof(), each(2_050, 2_800, 3_350))
+  felt = verdict(site, [each(Kind.all)], thaw, 70).0
+  for saying in felt.flat_map(impression => comments(impression)) {
+    tells_of_melting = ["pond", "puddle", "lake", "melt"].any(word => saying.contains(word))
+    expect not (saying.contains("room") and tells_of_melting)
+  }
+}
+
 test "every comment fits on a line, after the stars and a name" {
   expect comments(each(Impression.all)).all(saying => saying.char_count() <= 58)
 }
