@@ -34,7 +34,7 @@ fn comments(impression: Impression) -> List<Text> {
   match impression {
     :sent_to_town => [
       "We paid for an ice hotel and got a bus.",
-      "Our room is now a pond. So is my suitcase.",
+      "Our holiday is now a pond. So is my suitcase.",
       "The evacuation was very well run. One star.",
       "We checked in, and then the room checked out.",
       "The motel in town has lovely, permanent walls.",
