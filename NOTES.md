@@ -1,7 +1,7 @@
 # Notes
 
 ## Open questions about the spec
-- What should `quit` do to my promises? Its ticket doesn't mention them. For now rule 11 decides, and they cost what they would if I gave up my last bedroom: the whole price for this week's tours, booked or not, and for later weeks, and half for those that I've released.
+- Should two more comments be reworded, as the pond was? A party that only lost its way out may still write "We checked in, and then the room checked out." or "Loved both our rooms. The first has since left." of a room that's open. They stay for now, since the owner's own cases have them so.
 
 ## Rules that must always hold
 1. Ice melts only after it has warmed to its melting point.
@@ -54,5 +54,6 @@
 - The weekly "Promises:" line, and the forecast's, count that week's tours and releases. Promises that the season's end breaks are only in the closing's line.
 - "If the season ends this week" ends every forecast, even if every room lasts, and follows every "No bedroom is left". It sums the whole prices of later weeks' promises, without this week's tours or what I've released. It's left out if there are none, and a refusal never has it.
 - If I quit, or give up the last bedroom myself, that week has no report, so its tours and releases are only in the closing's line too.
+- `quit` asks for no confirmation, whatever it costs.
 - The weather depends on the seed alone. A week is within 2°C of its forecast, and its sky may differ.
 - The end of input stops the program, and prints nothing: no closing, and no score. Nothing is saved.

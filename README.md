@@ -98,6 +98,9 @@ The guests, tours included:
 - After each hour, every room that's still open is safe. The inspection condemns no safe room.
 - After `next`, every booked party ends its week in town, or in a safe room of its own with a safe
   way out. That it's only moved or sent to town when it has to be is only tested.
+- Parties that must leave in the same hour are seen to in turn: tours first and then the others,
+  each by best offer and then by lowest number. Nobody loses a fit room in that hour. That each gets
+  the sturdiest free room, and that no other party counts as a tour, are only tested.
 - Body heat is only counted in rooms that are let, and in safe bars with a safe way out. Where it
   goes from there is only tested.
 - After `next`, every booked party checks out once, with one review and one bill, and the purse gets
@@ -144,7 +147,10 @@ The commands:
   book. The model uses the game's own flow of heat and search for a way out.
 - In those seasons, the replies to `promise` and `release`, the tours, the damages and the lines
   about them after each week are compared with a plain model of the agency. So are the damages that
-  `quit` would print in each week.
+  `quit` would print in each week, and the warning of what the season's end will cost.
+- In those seasons, that the rows and the "Also melted" line of each drip report and forecast add up
+  to the week's melt, short by at most a liter for each shared wall.
+- That the same parties in the same rooms give the same week, in whatever order they were booked.
 - That the proofs' idea of a way out is the right one, and that the shortest is found. Both are
   compared with a flood from the doors, in every 3 by 2 hotel of bedrooms, halls and south doors,
   and in 1,000 larger ones with bars, closed rooms, thin walls and doors on every side.

@@ -1,5 +1,8 @@
 # Reviews
 
+The owner has settled every question below, in the ticket "The wrong party got the last room, and
+four reports mislead me". README.md and NOTES.md have today's rules.
+
 ## 8 January 2027, at d22cdc5 (after "Show my score when I quit")
 
 No bug was found.
