@@ -1,59 +1,58 @@
 # Notes
 
-## Open questions about the spec
-- Should two more comments be reworded, as the pond was? A party that only lost its way out may still write "We checked in, and then the room checked out." or "Loved both our rooms. The first has since left." of a room that's open. They stay for now, since the owner's own cases have them so.
-
 ## Rules that must always hold
 1. Ice melts only after it has warmed to its melting point.
-2. Every kilogram of my harvest is in a wall, in the store or has turned to water. No command makes water, except by letting a week go by, which `quit` doesn't.
+2. Every kilogram of the harvest is in a wall or a roof, is in the store, or has turned to water. Snow has an account of its own, under the same rules. Only letting a week go by makes water, and `quit` doesn't let one go by.
 3. No guest is ever in a room that's unsafe, or that has no safe way out.
 4. No room is let to two parties at once, and no party has two rooms.
 5. A command that's refused changes nothing, not even what `undo` can take back.
 6. A room that's closed when a week ends stays closed, and every season comes to an end.
 7. Every booked party ends its week in a safe room or in town, with one review and one bill. `quit` calls this week's bookings off, so those parties have neither.
 8. A move never makes a party's room cost more than the one that it was booked into.
-9. A party is refunded just when it has had fewer than seven nights. None stays in an unsafe room, or one with no safe way out, to finish its week.
+9. A party is refunded just when it has had fewer than seven nights.
 10. Once a room has closed, how its vent was set makes no further difference to the heat.
-11. By the season's end, every promise that I didn't undo has been settled exactly once, at the price that it was made for: kept, or broken and paid for. Closing rooms, quarrying them or quitting never escapes damages.
-12. No promise puts a guest in a room that's unsafe, has no safe way out or is already let.
-13. The purse changes only when a week ends.
-14. With no promises, the agency makes no difference to a season, but for the line that announces it.
-15. The same parties in the same rooms give the same week, in whatever order I booked them.
-16. A drip report's rows and its "Also melted" line add up to the week's melt, short by at most a liter for each shared wall.
+11. By the season's end, every promise that you didn't undo has been settled exactly once, at the price that it was made for: kept, or broken and paid for. Closing rooms, quarrying them or quitting never escapes damages.
+12. The purse changes only when a week ends.
+13. The same parties in the same rooms give the same week, in whatever order you booked them.
+14. A drip report's rows and its "Also melted" line add up to the week's melt, short by at most a liter for each shared wall.
 
 ## Other rules
-- A room is unsafe if a wall or its roof is under 20 cm. Cold, drips and stale air only cost stars.
-- If a room turns unsafe or loses its way out, its guests leave that hour, for another safe bedroom or for town.
-- Guests may use any bar that's safe and has a safe way out, even if they cross open ground to reach it.
-- A closed room shades its neighbors, blocks doors and keeps snow off a shared wall until it's quarried, however little is left of it.
-- Snow has an account of its own, under the same rules as ice. A roof counts as wall.
-- A wing is a fixed part of the plot: north, south, east, west or middle.
-- "The last room" is the last bedroom or suite. Halls and bars don't keep the season going.
+
+### The building and the weather
 - Each wall, roof, snowbank and store has one temperature. Water runs off, and never freezes again.
-- "Also melted" counts this week's ice, without snow, and is left out when both its numbers are 0. A room that had closed before the week was played counts as its row would: half of each shared wall, rounded down.
 - A short store goes to the thinnest walls and roofs first.
-- A door lets in outdoor air, unless it's blocked or its room has closed. Then it isn't on the plan either. A blocked door comes back when what's in its way is quarried.
-- A room's vent is shut from the moment that it's closed or condemned. `undo` of a `close` brings it back as it was. For the week in which a room is condemned, the drip report and the reviews go by the vent that I set.
 - Building on an open room changes its kind, for no ice. A hall that becomes a bedroom loses its door.
-- An order that makes a booked room unusable puts its party back on the list.
+- A door lets in outdoor air, unless it's blocked or its room has closed. Then it isn't on the plan either. A blocked door comes back when what's in its way is quarried.
+- A closed room shades its neighbors, blocks doors and keeps snow off a shared wall until it's quarried, however little is left of it.
+- A room's vent is shut from the moment that it's closed or condemned. `undo` of a `close` brings it back as it was. For the week in which a room is condemned, the drip report and the reviews go by the vent that you set.
+- A wing is a fixed part of the plot: north, south, east, west or middle.
+- The weather depends on the seed alone. A week is within 2°C of its forecast, and its sky may differ.
+
+### Bookings and guests
 - `book all` takes the tours and then the others, each by best offer and then by number. Unless you name the room, suites are kept for honeymoons and critics while other rooms are free, and the sturdiest room goes first.
-- Guests are out from 10 to 16 o'clock, and spread over the usable bars from 16 to 20. They pay for a night at the bar if one is usable at 18.
-- A party that has to leave its room before it has had seven nights gets the sturdiest free one. Nobody is put out of a fit room to house it.
-- The news of parties that leave their rooms in the same hour comes in the order of their turns.
-- A party that's moved reviews its last room, as if it had been there all week, and takes a star off for the move.
-- There's no upkeep for a week in which the last bedroom closes before the first midnight.
-- A party that checks out early reviews its last room as one that stayed until noon would. Leaving early costs no star.
+- An order that makes a booked room unusable puts its party back on the list. The "booking is off" lines come in the order of booking, except that the latest booking takes the place of one that you cancel or make again.
+- Guests are out from 10 to 16 o'clock. From 16 to 20 they spread over every bar that's safe and has a safe way out, even if they cross open ground to reach it. They pay for a night at the bar if there's such a bar at 18.
 - A night counts if the party still has a room at 8 o'clock.
 - A stag party is heard by whoever is next door in any hour from 20 to 8 o'clock, through a wall under 40 cm.
-- A critic's review counts as four.
+- Cold, drips and stale air only cost stars, and make no room unsafe. A critic's review counts as four.
+
+### Forced moves
+- A party leaves in the hour that its room turns unsafe or loses its way out. If it still needs a room, it gets the sturdiest one that's free at its turn, and nobody is put out of a fit room for it. The news comes in the order of the turns.
+- A party that's moved or checks out early reviews its last room as if it had been there all week. A move costs a star, and checking out early costs none. A party that only lost its way out may still write "We checked in, and then the room checked out." or "Loved both our rooms. The first has since left."
+
+### The agency
 - `agency`, `promise` and `release` give the first refusal that applies: a malformed line or ROOMS under 1, a hotel that isn't open, a week that the agency doesn't deal in, and then too few rooms or promises. A number that doesn't fit in 64 bits is malformed.
-- A released promise no longer counts toward its week's total, so that room can be promised again, at today's price.
-- I may still `release` at half price after I've given up the last bedroom, until the season ends.
-- "Rooms promised:" is one line, even if it's wider than 80 columns.
+- A released promise no longer counts toward its week's total, so that room can be promised again, at today's price. You may still `release` at half price after you've given up the last bedroom, until the season ends.
 - Tours join the end of the enquiries in the order promised, and each is named for its number there. One that's never booked writes no review.
-- The weekly "Promises:" line, and the forecast's, count that week's tours and releases. Promises that the season's end breaks are only in the closing's line.
-- "If the season ends this week" ends every forecast, even if every room lasts, and follows every "No bedroom is left". It sums the whole prices of later weeks' promises, without this week's tours or what I've released. It's left out if there are none, and a refusal never has it.
-- If I quit, or give up the last bedroom myself, that week has no report, so its tours and releases are only in the closing's line too.
+
+### Reports
+- "Also melted" counts this week's ice, without snow, and is left out when both its numbers are 0. A room that had closed before the week was played counts as its row would: half of each shared wall, rounded down.
+- "Rooms promised:" is one line, even if it's wider than 80 columns.
+- The weekly "Promises:" line, and the forecast's, count that week's tours and releases. Promises that the season's end breaks are only in the closing's line. So are the week's own if you quit or give up the last bedroom yourself, since that week has no report.
+- "If the season ends this week" ends every forecast, even if every room lasts, and follows every "No bedroom is left". It sums the whole prices of later weeks' promises, without this week's tours or what you've released. It's left out if there are none, and a refusal never has it.
+
+### The end of the season
+- "The last room" is the last bedroom or suite. Halls and bars don't keep the season going.
+- There's no upkeep for a week in which the last bedroom closes before the first midnight.
 - `quit` asks for no confirmation, whatever it costs.
-- The weather depends on the seed alone. A week is within 2°C of its forecast, and its sky may differ.
 - The end of input stops the program, and prints nothing: no closing, and no score. Nothing is saved.
