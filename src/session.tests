@@ -5,14 +5,11 @@ import ./floor_plan
 import ./hotel { Hotel }
 import ./plain_agency { Books }
 import ./plain_week { Guest, Outcome }
+import ./player {
+  after, bed_and_suite, converse, overbooked, reply_to, two_wings, type_lines, wait_for_week,
+}
 import ./plot { Side, Spot, Wing }
 import ./weather
-
-fn after(lines: [Str], seed: Int = 7) -> Session {
-  var session = Session(seed)
-  for line in lines { _ = session.respond(line) }
-  session
-}
 
 test "undo takes back orders one at a time, and passes over those that were refused" {
   expect after(["sample", "next", "book all", "quarry all", "patch all", "undo"]).game
@@ -417,7 +414,7 @@ test "the same holds whenever in the week a party loses its room or its way out"
     var site = drawn([plan])
     melt_to(edit site, at(weak).roof(), kilograms)
     var session = Session { game: Season { seed: 1, hotel: Hotel(site), week: 13, today: 91 } }
-    for line in ["next", "book 1 a1"] { _ = session.respond(line) }
+    type_lines(edit session, ["next", "book 1 a1"])
     guest = play_week(edit session)[0]
     if guest.moves == 0 and not guest.is_in_town { break }
     if guest.is_in_town and not guest.was_bused { early_checkouts += 1 }
@@ -432,7 +429,7 @@ test "even an empty two-room hotel, patched with the whole harvest, is gone by J
     each(0..4),
   )
   while not session.is_over() {
-    for line in ["patch all 70", "snow all 20", "next"] { _ = session.respond(line) }
+    type_lines(edit session, ["patch all 70", "snow all 20", "next"])
     expect session.game.today < 150
   }
 }
@@ -443,27 +440,14 @@ test "a door that has been walled in makes no difference to the week" {
   expect walled_in.ice == after(rest).game.hotel.building.ice
 }
 
-// Types each line, and expects its reply.
-fn converse(edit session: Session, turns: [(Str, Str)]) {
-  for (line, reply) in turns { expect session.respond(line) == reply }
-}
-
-fn reply_to(edit session: Session, line: Str) -> Text {
-  session.respond(line) else panic("the line isn't blank")
-}
-
 const wrong_week = "The agency only deals in later weeks, from 10 to 18."
 const too_few_rooms = "You have too few rooms for that."
-
-fn bed_and_suite(seed: Int = 7) -> Session {
-  after(["build hall d3", "build bed c3", "build suite e3", "door d3", "next"], seed)
-}
 
 test "a week's promises are limited to the rooms that are fit to let, booked or not" {
   var session = after(["build hall d3", "build bed c3 e3", "door d3", "build bed a1"])
   expect session.respond("promise 9 1") == "Open the hotel first."
   expect reply_to(edit session, "promise 9 0").starts_with("Try: promise WEEK ROOMS ")
-  for line in ["next", "book 1 c3"] { _ = session.respond(line) }
+  type_lines(edit session, ["next", "book 1 c3"])
   converse(edit session, [
     ("promise 9 1", wrong_week),
     ("promise 19 9", wrong_week),
@@ -488,22 +472,15 @@ test "undo takes a promise back" {
   expect session == bed_and_suite()
 }
 
-// Keeps the hotel patched and empty until that week begins.
-fn wait_for_week(edit session: Session, number: Int, patch: Str = "patch all 60") {
-  while session.game.week_number() < number {
-    for line in [patch, "next"] { _ = session.respond(line) }
-  }
-}
-
 test "tours join the enquiries at their own prices, and book all takes them first" {
   var session = bed_and_suite()
   for number in [8, 9] {
-    wait_for_week(edit session, number)
+    wait_for_week(edit session, number, ["patch all 60"])
     _ = session.respond("promise 10 1")
   }
 
   _ = session.respond("promise 11 1")
-  wait_for_week(edit session, 10)
+  wait_for_week(edit session, 10, ["patch all 60"])
   plan = reply_to(edit session, "plan")
   expect plan.contains("\nRooms promised: 1 for week 11.\n")
   expect plan.lines().last_items(3) == [
@@ -525,27 +502,18 @@ test "tours join the enquiries at their own prices, and book all takes them firs
 test "a tour pays and reviews like any family, and keeps its promise" {
   var session = bed_and_suite()
   for number in [8, 9] {
-    wait_for_week(edit session, number)
+    wait_for_week(edit session, number, ["patch all 60"])
     _ = session.respond("promise 10 1")
   }
 
-  wait_for_week(edit session, 10)
-  for line in ["patch all 60", "book all"] { _ = session.respond(line) }
+  wait_for_week(edit session, 10, ["patch all 60"])
+  type_lines(edit session, ["patch all 60", "book all"])
   news = reply_to(edit session, "next")
   expect news.contains("\n★★☆☆☆ Tour 10, E3: \"Every room has running water.\"\n")
   expect news.contains(
     "\nTakings 19,500 kr, upkeep 6,000 kr.\nPromises: 2 kept, 0 broken, 0 kr in damages.\n\n"
   )
   expect not reply_to(edit session, "next").contains("Promises:")
-}
-
-// It's week 10, and two tours have come for the one room that's left.
-fn overbooked() -> Session {
-  var session = bed_and_suite(3)
-  _ = session.respond("promise 10 2")
-  wait_for_week(edit session, 10)
-  for line in ["close c3", "patch all 60"] { _ = session.respond(line) }
-  session
 }
 
 test "a tour that's never booked costs its price, and writes no review" {
@@ -561,8 +529,8 @@ test "a tour that's never booked costs its price, and writes no review" {
 
 test "a tour that checks out early has had its seven nights" {
   var session = after(["build hall d3", "build bed c3 e3", "door d3", "next", "promise 11 1"], 6)
-  wait_for_week(edit session, 11, "patch all 45")
-  for line in ["patch d3 e3 60", "book 9 c3"] { _ = session.respond(line) }
+  wait_for_week(edit session, 11, ["patch all 45"])
+  type_lines(edit session, ["patch d3 e3 60", "book 9 c3"])
   news = reply_to(edit session, "next")
   expect news.contains("! 19 April: Tour 9 has to leave C3, and checks out early.\n")
   expect news.contains(
@@ -575,7 +543,7 @@ test "bused tours are broken promises, and so are those that the thaw leaves no 
     after(["sample", "next", "promise 12 1", "promise 13 2", "promise 14 1", "promise 18 1"])
   var news = ""
   while not session.is_over() {
-    for line in ["patch all", "snow all", "book all"] { _ = session.respond(line) }
+    type_lines(edit session, ["patch all", "snow all", "book all"])
     news = reply_to(edit session, "next")
   }
 
@@ -592,7 +560,7 @@ test "giving up the last bedroom breaks this week's promises and the later ones"
   var session = overbooked()
   purse = session.game.kronor
   way = each("close all", "quarry all", "build hall e3")
-  for line in ["promise 11 1", "book all", way] { _ = session.respond(line) }
+  type_lines(edit session, ["promise 11 1", "book all", way])
   news = reply_to(edit session, "next")
   expect news.starts_with("══ The last room closed")
   expect news.contains("\nPromises: 0 kept, 3 broken, 117,000 kr in damages.\nYou leave with ")
@@ -609,7 +577,7 @@ test "a room can be promised for week 18, and then the agency has no week left" 
       ])
     }
 
-    for line in ["patch all 70", "snow all 20", "next"] { _ = session.respond(line) }
+    type_lines(edit session, ["patch all 70", "snow all 20", "next"])
   }
 
   converse(edit session, [
@@ -623,7 +591,7 @@ test "a room can be promised for week 18, and then the agency has no week left" 
 
 test "release breaks the latest promises first, and half their price is paid when the week ends" {
   var session = bed_and_suite()
-  for line in ["promise 13 1", "next"] { _ = session.respond(line) }
+  type_lines(edit session, ["promise 13 1", "next"])
   converse(edit session, [
     ("promise 13 1", "Promised 1 for week 13, at 165,000 kr a room."),
     ("release 19 1", wrong_week),
@@ -643,9 +611,7 @@ test "release breaks the latest promises first, and half their price is paid whe
 
 test "a release in the season's last week is paid for once, at half price" {
   var session = bed_and_suite()
-  for line in ["promise 10 2", "promise 18 1", "release 10 1", "quarry all"] {
-    _ = session.respond(line)
-  }
+  type_lines(edit session, ["promise 10 2", "promise 18 1", "release 10 1", "quarry all"])
 
   expect reply_to(edit session, "next")
     .contains("\nPromises: 0 kept, 3 broken, 591,000 kr in damages.\nYou leave with -591,000 kr ")
@@ -656,7 +622,7 @@ test "a forecast counts the week's tours and releases, and settles none of them"
   expect reply_to(edit session, "forecast")
     .ends_with("the week.\nPromises: 0 kept, 2 broken, 108,000 kr in damages.")
   expect session == overbooked()
-  for line in ["book all", "promise 11 1"] { _ = session.respond(line) }
+  type_lines(edit session, ["book all", "promise 11 1"])
   expect reply_to(edit session, "forecast")
     .ends_with("\nPromises: 1 kept, 1 broken, 54,000 kr in damages.\n{if_it_ends} 9,000 kr.")
   _ = session.respond("release 11 1")
@@ -677,7 +643,7 @@ test "a forecast warns of promises for later weeks, even if every room lasts" {
 
 test "a forecast says what the season's end would cost, in time to release" {
   var session = after(["build hall d3", "build bed c3", "door d3", "next", "promise 18 1"])
-  wait_for_week(edit session, 10, patch: "")
+  wait_for_week(edit session, 10)
   expect reply_to(edit session, "forecast").ends_with("\n{if_it_ends} 510,000 kr.")
   _ = session.respond("promise 12 1")
   expect reply_to(edit session, "forecast").ends_with("\n{if_it_ends} 534,000 kr.")
@@ -700,21 +666,13 @@ test "so does the warning that no bedroom is left, but never a refusal" {
 test "quit breaks this week's tours, booked or not, and later promises, and pays for releases" {
   var session = overbooked()
   left = session.game.kronor - 2 * 54_000 - 9_000 - 24_000 / 2
-  for line in ["book all", "promise 11 1", "promise 12 1", "release 12 1", "promise 13 1", "undo"] {
-    _ = session.respond(line)
-  }
+  type_lines(edit session, [
+    "book all", "promise 11 1", "promise 12 1", "release 12 1", "promise 13 1", "undo",
+  ])
 
   expect reply_to(edit session, "quit").contains(
     "\nPromises: 0 kept, 4 broken, 129,000 kr in damages.\nYou leave with {left.with_commas()} kr "
   )
-}
-
-// In week 10, the hall B2 strands A2 and C2. That leaves G2 to move to.
-fn two_wings(week_number: Int) -> Session {
-  layout = ["build hall b2 f2", "build bed a2 c2 g2", "door b2", "door f2", "patch a2 c2 f2 g2 70"]
-  var session = after(layout + ["next", "promise 10 1"])
-  wait_for_week(edit session, week_number, patch: "")
-  session
 }
 
 test "the last room goes to a tour, or else to the best offer, or else to the lowest number" {
@@ -749,7 +707,7 @@ test "the drip report says what melted in the store" {
 test "the drip report and the forecast say what melted in rooms that had closed" {
   var session = after(["sample", "next"])
   expect not reply_to(edit session, "forecast").contains("Also melted")
-  wait_for_week(edit session, 9, patch: "")
+  wait_for_week(edit session, 9)
   _ = session.respond("close b3 f3")
   expect reply_to(edit session, "next")
     .contains("\nAlso melted: 23,043 liters in the store, 216 in rooms already closed.\n")
@@ -771,7 +729,7 @@ test "a refusal to patch or pack snow doesn't understate what's there" {
 
 test "a party that only loses its way out doesn't say that its room has melted" {
   var session = after(["build hall d3", "build bed c3 e3", "door d3", "patch c3 e3 70", "next"], 12)
-  wait_for_week(edit session, 9, patch: "")
+  wait_for_week(edit session, 9)
   _ = session.respond("book all")
   expect reply_to(edit session, "next")
     .contains("Gupta, C3: \"Our holiday is now a pond. So is my suitcase.\"")
