@@ -9,7 +9,11 @@ import ./season { Season }
 import ./week
 
 // `earlier` has the game as it was before each of this week's orders.
-pub type Session { pub readonly game: Season, earlier: List<Season> = [], has_quit: Bool = false }
+pub type Session {
+  pub readonly game: Season,
+  pub readonly earlier: List<Season> = [],
+  has_quit: Bool = false,
+}
   // `undo` can't turn back time, take back a week's melting or change the score.
   claim every past in @earlier { orders.takes_no_time(past, @game) }
 

@@ -1,15 +1,10 @@
-import random
-import ./building { Building, Kind, Lamps, Thickness, Vent }
-import ./fixtures { at, drawn, melt_to }
-import ./floor_plan
-import ./hotel { Hotel }
-import ./plain_agency { Books }
-import ./plain_week { Guest, Outcome }
+import ./fixtures { at }
 import ./player {
   after, bed_and_suite, converse, overbooked, reply_to, two_wings, type_lines, wait_for_week,
 }
-import ./plot { Side, Spot, Wing }
-import ./weather
+
+// Lets a test in another file carry on from a game that it has set up by hand.
+pub fn session_of(take game: Season) -> Session { Session { game } }
 
 test "undo takes back orders one at a time, and passes over those that were refused" {
   expect after(["sample", "next", "book all", "quarry all", "patch all", "undo"]).game
@@ -89,338 +84,6 @@ test "guests shorten the season, patching lengthens it, and giving up wings leng
   expect 59 <= full.today < 89  // It closes in April.
   expect full.today < patched.today < shrunk.today
   expect empty.kronor < 0 < full.kronor < patched.kronor < shrunk.kronor
-}
-
-type EnquiryNumber = Int where 0 <= it <= 18
-type WeekNumber = Int where 9 <= it <= 19
-type RoomCount = Int where 1 <= it <= 7
-
-// Something that a player might type.
-type Move =
-  | build(Kind, Spot)
-  | door(Spot, Side)
-  | patch(Wing, Thickness)
-  | snow(Wing, Thickness)
-  | vent(Wing, Vent)
-  | lamps(Wing, Lamps)
-  | close(Spot)
-  | quarry(Spot)
-  | book(EnquiryNumber, Spot)
-  | book_anywhere(EnquiryNumber)
-  | book_all
-  | cancel(EnquiryNumber)
-  | promise(WeekNumber, RoomCount)
-  | release(WeekNumber, RoomCount)
-  | undo
-  | forecast
-
-fn Move.line(self) -> Text {
-  match self {
-    :build(kind, spot) => "build {kind.name} {spot}"
-    :door(spot, side) => "door {spot} {side.name}"
-    :patch(wing, cm) => "patch {wing.name} {cm}"
-    :snow(wing, cm) => "snow {wing.name} {cm}"
-    :vent(wing, vent) => "vent {wing.name} {vent.name}"
-    :lamps(wing, lamps) => "lamps {wing.name} {lamps.name}"
-    :close(spot) => "close {spot}"
-    :quarry(spot) => "quarry {spot}"
-    :book(number, spot) => "book {number} {spot}"
-    :book_anywhere(number) => "book {number}"
-    :book_all => "book all"
-    :cancel(number) => "cancel {number}"
-    :promise(number, rooms) => "promise {number} {rooms}"
-    :release(number, rooms) => "release {number} {rooms}"
-    :undo => "undo"
-    :forecast => "forecast"
-  }
-}
-
-// Types a week's moves, and checks the agency's replies against the model's.
-fn make_moves(edit session: Session, edit books: Books, moves: [Move]) {
-  var earlier = List.filled(session.earlier.size, books)
-  for move in moves {
-    before = copy books
-    now = session.game.week + 1
-    fit_rooms = session.game.hotel.free_rooms().size + session.game.hotel.stays.size
-    reply = reply_to(edit session, move.line())
-    match move {
-      :promise(number, rooms) => expect reply == books.promise(number, rooms, now, fit_rooms)
-      :release(number, rooms) => expect reply == books.release(number, rooms, now)
-      :undo => books = earlier.pop() else before
-      else => {}
-    }
-
-    if session.earlier.size > earlier.size { earlier.push(before) }
-  }
-}
-
-// Settles the model's week, and checks what the news says of promises. Returns the damages.
-fn check_promises(edit books: Books, before: Season, guests: [Guest], news: Str) -> Int {
-  now = before.week + 1
-  others = before.enquiries.count(party => not party.name.starts_with("Tour"))
-  tours = books.tours(now, others)
-  expect before.enquiries[others..] == tours
-
-  paid = plain_agency.damages(books.settled)
-  weekly = plain_agency.summary(books.end_week(now, tours, guests))
-  var expected: List<Text> = if news.contains("\nTakings ") { weekly } else { [] }
-  lines = news.lines()
-  if lines.find_where(line => line.starts_with("Purse ")) is some(purse) {
-    expect lines[purse + 1] == books.reminder(now + 1)
-  } else {
-    books.end_season()
-    expected += plain_agency.summary(books.settled)
-  }
-
-  expect lines.filter(line => line.starts_with("Promises:")).join("\n") == expected.join("\n")
-  plain_agency.damages(books.settled) - paid
-}
-
-fn check_week(before: Building, later: Building) {
-  expect later.open_spots().all(spot => before.is_open(spot))
-  expect later.open_spots().all(spot => spot.slabs().all(slab => later.ice_cm(slab) >= 20))
-  expect later.ice.water >= before.ice.water
-
-  // All that's counted as wall belongs to a room, so none of it is hidden from the sun.
-  slabs = later.rooms.keys().flat_map(spot => copy spot.slabs()[..])
-  expect Set.of(later.ice.built.keys()) == Set.of(slabs)
-  outer = later.rooms.keys().flat_map(spot => later.outer_slabs(spot))
-  expect later.snow.built.all((slab, _) => outer.has(slab))
-}
-
-// Each party has one line in the guest book, and the news tells of every move and departure.
-fn check_news(news: Str, week: Outcome) {
-  lines = news.lines()
-  expect lines.count(line => line.starts_with("★")) == week.guests.size
-  for guest in week.guests {
-    name = guest.party.name
-    reviews = lines.filter(line => line.contains(" {name}, {guest.room}: "))
-    expect reviews.size == 1
-    expect if guest.was_bused { reviews[0].starts_with("★☆☆☆☆") }
-    expect news.count(": {name} has to move from") == guest.moves
-    expect news.contains(": {name} has to leave {guest.room},") == guest.is_in_town
-    how = if guest.was_bused { "is bused to town with a refund" } else { "checks out early" }
-    expect if guest.is_in_town {
-      news.contains(": {name} has to leave {guest.room}, and {how}.")
-    }
-  }
-}
-
-// A drip table's rows and the line under them account for all the ice that melted.
-fn check_drips(report: Str, before: Building, later: Building) {
-  slabs = before.rooms.keys().flat_map(spot => copy spot.slabs()[..])
-  in_store = before.ice.store.kilograms - later.ice.store.kilograms
-  in_closed_rooms = before.rooms.keys().filter(spot => not before.is_open(spot)).sum(spot => {
-    spot.slabs().sum(slab => {
-      lost = before.ice.piece(slab).kilograms - later.ice.piece(slab).kilograms
-      lost / slabs.count(other => other == slab)
-    })
-  })
-
-  lines = report.lines()
-  header = lines.find_where(line => line.starts_with("Room  Vent")) else panic("it has a table")
-  end = header + 1 + before.open_spots().size
-  if in_store + in_closed_rooms == 0 {
-    expect not report.contains("Also melted")
-  } else {
-    expect lines[end]
-      == "Also melted: {in_store.with_commas()} liters in the store, {in_closed_rooms.with_commas()} in rooms already closed."
-  }
-
-  in_rows = lines[header + 1..end].sum(row => {
-    row.replace(",", "").words().filter_map(word => word.to_int())[0]
-  })
-
-  missing = later.ice.water - before.ice.water - (in_rows + in_store + in_closed_rooms)
-  shared_walls = slabs.size - Set.of(slabs).size
-  expect 0 <= missing <= shared_walls
-}
-
-// Checks the drips in the forecast that the player would get now, if there is one.
-fn check_forecast(take session: Session) {
-  game = copy session.game
-  if not week.has_open_bedroom(game.hotel.building) { return }
-  later = plain_week.run(game.hotel, game.today, game.forecast()).site
-  check_drips(reply_to(edit session, "forecast"), game.hotel.building, later)
-}
-
-// Checks the closing that the player would get by typing `quit` now.
-fn check_quitting(take session: Session, take books: Books) {
-  before = copy session.game
-  site = before.hotel.building
-  closing = reply_to(edit session, "quit")
-  expect closing.starts_with("══ You walked away on {weather.date(7 * before.week)} ═")
-  expect closing.contains("═\n{floor_plan.draw(Hotel(site), false)}\n")
-
-  damages = check_promises(edit books, before, [], closing)
-  expect closing.contains("\nYou leave with {(before.kronor - damages).with_commas()} kr ")
-
-  (store, water) = (site.ice.store.kilograms, site.ice.water)
-  wall = 300_000 - store - water
-  expect closing.contains(
-    "\nIce: {wall.with_commas()} wall + {store.with_commas()} store + {water.with_commas()} water "
-  )
-}
-
-// Checks what the player would be told now of the cost of the season's end.
-fn check_warnings(take session: Session, books: Books) {
-  for line in ["forecast", "close all", "forecast", "close all"] {
-    reply = reply_to(edit session, line)
-    is_refused = reply is "There's no bedroom." | "There's no open room there."
-    expected: List<Text> = if is_refused { [] } else { books.warning(session.game.week + 1) }
-    expect reply.count("If the season ends") == expected.size
-    expect expected.all(warning => reply.ends_with("\n{warning}"))
-  }
-}
-
-// Types `next`, and checks the building, the guests and the money. Returns the week's guests.
-fn play_week_with(edit session: Session, edit books: Books) -> List<Guest> {
-  before = copy session.game
-  news = session.respond("next") else panic("next has a reply")
-  later = session.game
-  expect later.week < 26
-  check_week(before.hotel.building, later.hotel.building)
-
-  // Any heat in the wrong room, such as a bar with no way out, would leave different ice.
-  week = plain_week.run(before.hotel, before.today, weather.of_week(before.seed, before.week).1)
-  expect later.hotel.building == week.site and later.hotel.stays.is_empty()
-  check_news(news, week)
-  if news.starts_with("The week turned out") { check_drips(news, before.hotel.building, week.site) }
-
-  takings = week.guests.sum(guest => week.bill(guest))
-  upkeep = if later.today > before.today {
-    2_000 * before.hotel.building.open_spots().size
-  } else {
-    0
-  }
-
-  damages = check_promises(edit books, before, week.guests, news)
-  expect later.kronor == before.kronor + takings - upkeep - damages
-  expect week.guests.is_empty()
-    or news.contains("Takings {takings.with_commas()} kr, upkeep {upkeep.with_commas()} kr.")
-  expect later.guest_nights
-    == before.guest_nights + week.guests.sum(guest => guest.nights * guest.party.kind.people)
-  week.guests
-}
-
-// The same, in a season with no promises.
-fn play_week(edit session: Session) -> List<Guest> {
-  var books = Books {}
-  play_week_with(edit session, edit books)
-}
-
-test "whatever the player does, rooms and guests are safe, bills are right, and the season ends" (
-  seed: Int,
-  layout: List<Move>,
-  weeks: List<List<Move>>,
-) {
-  var session = after(["sample"], seed)
-  for move in layout { _ = session.respond(move.line()) }
-  _ = session.respond("next")
-  while session.game.phase == :building {  // The layout has no room to let.
-    _ = session.respond("undo")
-    if session.game.hotel.building.rooms.is_empty() { _ = session.respond("sample") }
-    _ = session.respond("next")
-  }
-
-  var books = Books {}
-  while not session.is_over() {
-    _ = session.respond("book all")
-    if weeks.get(session.game.week) is some(moves) { make_moves(edit session, edit books, moves) }
-    check_quitting(session, books)
-    check_warnings(session, books)
-    check_forecast(session)
-    _ = play_week_with(edit session, edit books)
-  }
-}
-
-// Generated moves seldom release what they promised, or leave a room free for a tour to move to.
-test "the same holds for a player who deals with the agency every week" {
-  var tours = List<Guest>(), releases = 0
-  for seed in 0..16 {
-    var rng = random.new(seed), session = after(["sample", "next"], seed), books = Books {}
-    while not session.is_over() {
-      var moves: List<Move> = [:patch(:middle, 45), :patch(:north, 45)]
-      for _ in 0..12 {
-        (number, rooms) = (rng.between(10, 15), rng.between(1, 3))
-        moves.push(match rng.below(7) {
-          0..=1 => :promise(number, rooms)
-          2..=3 => :release(number, rooms)
-          4..=5 => :book_anywhere(rng.between(7, 12))
-          else => :undo
-        })
-      }
-
-      make_moves(edit session, edit books, moves)
-      check_quitting(session, books)
-      check_warnings(session, books)
-      check_forecast(session)
-      releases += books.released.size
-      guests = play_week_with(edit session, edit books)
-      tours += guests.filter(guest => guest.party.name.starts_with("Tour"))
-    }
-  }
-
-  expect releases > 0 and tours.any(tour => tour.was_bused)
-  expect tours.any(tour => tour.moves > 0 and not tour.was_bused)
-}
-
-// Generated moves seldom lead to trouble, so this courts it: it keeps rooms free to move to, and
-// patches the bedrooms while the halls that lead to the bars and the door melt.
-test "the same holds when guests are moved, are sent to town and lose their bar" {
-  var guests = List<Guest>(), stranded_bar_weeks = 0
-  for seed in 0..16 {
-    var rng = random.new(seed)
-    var session = after(
-      [
-        "build hall b3-d3 c2 d4",
-        "build bar a3 e4",
-        "build suite b2 c4",
-        "build bed d2 e3 b4",
-        "door c2",
-        "next",
-      ],
-      seed,
-    )
-    while not session.is_over() {
-      for _ in 0..3 { _ = session.respond("book {rng.between(1, 4)}") }
-      _ = session.respond("patch a3 e4 c2 c3 40")
-      for room in ["b2", "c4", "d2", "e3"] {
-        if rng.chance(0.5) { _ = session.respond("patch {room} 35") }
-      }
-
-      site = session.game.hotel.building
-      has_stranded_bar = site.rooms.any(
-        (spot, room) => room.kind == :bar and room.is_open and safety.way_out(site, spot) is none
-      )
-      visitors = play_week(edit session)
-      if has_stranded_bar and not visitors.is_empty() { stranded_bar_weeks += 1 }
-      guests.append(visitors)
-    }
-  }
-
-  expect stranded_bar_weeks > 0
-  expect guests.any(guest => guest.moves > 0 and not guest.is_in_town)
-  expect guests.any(guest => guest.moves > 0 and guest.was_bused)
-  expect guests.any(guest => not guest.is_in_town and 0 < guest.bar_nights < 7)
-}
-
-// A1's roof, or that of the hall that leads to it, lasts a little longer each time, until it lasts
-// the week. In the second plan, there's a suite to move to.
-test "the same holds whenever in the week a party loses its room or its way out" {
-  (plan, weak) = (each("bhrN", "bhrNs"), each("a1", "b1"))
-  var early_checkouts = 0
-  for kilograms in 2_000..4_500 by 10 {
-    var site = drawn([plan])
-    melt_to(edit site, at(weak).roof(), kilograms)
-    var session = Session { game: Season { seed: 1, hotel: Hotel(site), week: 13, today: 91 } }
-    type_lines(edit session, ["next", "book 1 a1"])
-    guest = play_week(edit session)[0]
-    if guest.moves == 0 and not guest.is_in_town { break }
-    if guest.is_in_town and not guest.was_bused { early_checkouts += 1 }
-  }
-
-  expect early_checkouts > 0
 }
 
 test "even an empty two-room hotel, patched with the whole harvest, is gone by July" {
