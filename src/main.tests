@@ -1,14 +1,17 @@
 // These tests run the real main on a simulated machine.
 import server/scenarios { CommandResult, becomes_true, run_command, start_command }
 
-fn play(input: [u8], seed: Int = 7) -> Text {
+pub fn with_game_installed(scene: fn()) { scenarios.run(main, autostart: false, scene) }
+
+// Returns all that the installed game prints for this input.
+pub fn play(input: [u8], seed: Int = 7) -> Text {
   result = run_command("--seed {seed}", input: input)
   expect result.exit_code == 0 and result.stderr == ""
   result.stdout
 }
 
 test "a season runs until the last room closes, and a seed repeats it" with scenarios {
-  scenarios.run(main, autostart: false, () => {
+  with_game_installed(() => {
     input = "sample\nnext\n" + "book all\nnext\n".repeat(20)
     output = play(input)
     expect output.count("The last room closed") == 1 and output.ends_with("--seed 7\n\n")
@@ -19,14 +22,14 @@ test "a season runs until the last room closes, and a seed repeats it" with scen
 }
 
 test "closing every room ends the season, and so does quitting" with scenarios {
-  scenarios.run(main, autostart: false, () => {
+  with_game_installed(() => {
     expect play("sample\nnext\nclose all\nnext\n").contains("The last room closed on 1 February")
     expect play("quit\nhelp\n").ends_with("You leave the hotel to the sun.\n\n")
   })
 }
 
 test "a cold guest doesn't beg for a vent to be shut when it is" with scenarios {
-  scenarios.run(main, autostart: false, () => {
+  with_game_installed(() => {
     input = "build hall d2\nbuild bed d3\ndoor d2\nvent all shut\nnext\nbook 1\nnext\n"
     output = run_command("--seed 26", input: input).stdout
     expect output.contains("D3    shut  bright    -8°") and not output.contains("Shut the vent")
@@ -34,7 +37,7 @@ test "a cold guest doesn't beg for a vent to be shut when it is" with scenarios 
 }
 
 test "nonsense is refused, and the game goes on" with scenarios {
-  scenarios.run(main, autostart: false, () => {
+  with_game_installed(() => {
     output = play(concat([[0xff, 0x1b, '\n'], "next\r\nsample"]))
     expect output.contains("That isn't a command.") and output.contains("You can't open without")
     expect output.contains("The architect's plan is up")
@@ -43,7 +46,7 @@ test "nonsense is refused, and the game goes on" with scenarios {
 }
 
 test "each line is answered before the next is read" with scenarios {
-  scenarios.run(main, autostart: false, () => {
+  with_game_installed(() => {
     game = start_command("")
     expect becomes_true(1s, () => game.stdout().contains("To begin"))
     game.type_text("help\n")
@@ -54,7 +57,7 @@ test "each line is answered before the next is read" with scenarios {
 }
 
 test "the help and a whole season fit in 80 columns" with scenarios {
-  scenarios.run(main, autostart: false, () => {
+  with_game_installed(() => {
     output = play("help\nsample\nnext\n" + "book all\npatch all\nforecast\nnext\n".repeat(20))
     expect output.lines().filter(line => line.char_count() > 80) == []
   })
@@ -69,7 +72,7 @@ fn last_week(seed: Int, rooms: Str, booking: Str, weeks: Int) -> Text {
 }
 
 test "a party that's forced to move to a suite pays only what it offered" with scenarios {
-  scenarios.run(main, autostart: false, () => {
+  with_game_installed(() => {
     news = last_week(28, "build bed c3\nbuild suite e3", "book 1 c3", 6)
     expect news.contains("! 10 March: Novak has to move from C3 to E3.\n")
     expect news.contains(" Novak, E3: ")
@@ -80,7 +83,7 @@ test "a party that's forced to move to a suite pays only what it offered" with s
 test "a party that's moved from a suite only pays the extra quarter for another" with scenarios {
   (rooms, takings) =
     each(("build suite c3 e3", "36,000"), ("build suite c3\nbuild bed e3", "28,800"))
-  scenarios.run(main, autostart: false, () => {
+  with_game_installed(() => {
     news = last_week(28, rooms, "book 1 c3", 5)
     expect news.contains("! 4 March: Ito has to move from C3 to E3.\n")
     expect news.contains("Takings {takings} kr,")
@@ -88,7 +91,7 @@ test "a party that's moved from a suite only pays the extra quarter for another"
 }
 
 test "a party that loses its room after its seventh night pays, and reviews it" with scenarios {
-  scenarios.run(main, autostart: false, () => {
+  with_game_installed(() => {
     news = last_week(25, "build bed c3", "book all", 5)
     expect news.contains("Takings 26,000 kr,")
     expect news.contains("! 8 March: Park has to leave C3, and checks out early.\n")
@@ -97,7 +100,7 @@ test "a party that loses its room after its seventh night pays, and reviews it" 
 }
 
 test "a party that has had its seventh night isn't moved to a free room" with scenarios {
-  scenarios.run(main, autostart: false, () => {
+  with_game_installed(() => {
     news = last_week(25, "build suite c3 e3", "book 1 c3", 5)
     expect news.contains("! 8 March: Walsh has to leave C3, and checks out early.\n")
     expect news.contains("★★★★★ Walsh, C3: ") and news.contains("Takings 18,750 kr,")
@@ -105,7 +108,7 @@ test "a party that has had its seventh night isn't moved to a free room" with sc
 }
 
 test "a party that loses its room during its seventh night is refunded" with scenarios {
-  scenarios.run(main, autostart: false, () => {
+  with_game_installed(() => {
     news = last_week(2, "build bed c3", "book all", 6)
     expect news.contains("! 15 March: Rossi has to leave C3, and is bused to town with a refund.\n")
     expect news.contains("★☆☆☆☆ Rossi, C3: ") and news.contains("Takings 0 kr,")
@@ -114,7 +117,7 @@ test "a party that loses its room during its seventh night is refunded" with sce
 
 test "a room that's closed with its vent open melts no more than with it shut" with scenarios {
   vent = each("open", "shut")
-  scenarios.run(main, autostart: false, () => {
+  with_game_installed(() => {
     opening = "build hall d3\nbuild bed c3 e3\ndoor d3\nvent e3 shut\nnext\n"
     output = play("{opening}vent c3 {vent}\nclose c3\nbook all\nnext\nbook all\nnext\n")
     expect output.lines().filter(line => line.contains("liters of ice melted")) == [
@@ -125,7 +128,7 @@ test "a room that's closed with its vent open melts no more than with it shut" w
 }
 
 test "undoing a close brings the vent back as it was" with scenarios {
-  scenarios.run(main, autostart: false, () => {
+  with_game_installed(() => {
     opening = "build hall d3\nbuild bed c3 e3\ndoor d3\nnext\n"
     output = play("{opening}vent c3 open\nclose c3\nundo\nbook all\nnext\n")
     expect output.contains("\nC3    open   bright     2°      65 ")
@@ -134,7 +137,7 @@ test "undoing a close brings the vent back as it was" with scenarios {
 }
 
 test "the agency is announced once, when the hotel opens, and lists its prices" with scenarios {
-  scenarios.run(main, autostart: false, () => {
+  with_game_installed(() => {
     (first, some(second)) = play("sample\nnext\nagency\nplan\nnext\nagency\n").cut_text("══ Week 2")
       else panic("there's a second week")
     expect first.contains("""
@@ -146,88 +149,5 @@ test "the agency is announced once, when the hotel opens, and lists its prices" 
       """)
     expect first.count("A tour agency") == 1 and not second.contains("A tour agency")
     expect second.ends_with("\nWeek 18, from 31 May: 480,000 kr a room.\n\n")
-  })
-}
-
-test "quit has no score before the hotel opens, and nor has the end of input" with scenarios {
-  scenarios.run(main, autostart: false, () => {
-    expect play("sample\nquit\nplan\n") == play("sample\n") + "You leave the hotel to the sun.\n\n"
-    expect play("sample\nnext\n").ends_with("Type agency.\n\n")
-  })
-}
-
-// Returns all that `quit` prints after this input. A line that follows it mustn't be obeyed.
-fn quit_after(input: Str, seed: Int = 7) -> Text {
-  output = play("{input}quit\nplan\n", seed)
-  expect output.ends_with("\nTo play this winter again: --seed {seed}\n\n")
-  output.strip_prefix(play(input, seed)) else panic("a seed repeats its season")
-}
-
-test "quit says that it shows the score, and does so once the hotel is open" with scenarios {
-  scenarios.run(main, autostart: false, () => {
-    input = "sample\nnext\nquit now\n"
-    expect play("help\n").contains("  walk away, pay for promises, and see your score\n")
-    expect play(input)
-      .ends_with("\nTry: quit   (walk away, pay for promises, and see your score)\n\n")
-    closing = quit_after(input)
-    expect closing.starts_with("══ You walked away on 1 February {"═".repeat(43)}\n")
-    expect closing.contains("""
-      Nobody ever slept in it. It was more of a sculpture.
-      0 guest nights melted 0 liters of your hotel.
-      You leave with 0 kr and 3.0 stars.
-      Ice: 184,500 wall + 115,500 store + 0 water = 300,000 kg
-      """)
-  })
-}
-
-test "quit calls off this week's bookings, and no time passes" with scenarios {
-  scenarios.run(main, autostart: false, () => {
-    two_weeks = "sample\nnext\n" + "book all\nnext\n".repeat(2)
-    closing = quit_after("{two_weeks}book all\n")
-    expect closing == quit_after(two_weeks)
-    expect closing.starts_with("══ You walked away on 15 February {"═".repeat(42)}\n")
-    expect closing.contains("""
-      Your last guests slept on the night of 14 February. April never came.
-      245 guest nights melted 3,311 liters of your hotel.
-      You leave with 179,925 kr and 3.9 stars.
-      Ice: 181,189 wall + 115,500 store + 3,311 water = 300,000 kg
-      """)
-  })
-}
-
-test "quit shows this week's work on the building" with scenarios {
-  scenarios.run(main, autostart: false, () => {
-    closing = quit_after("sample\nnext\nbook all\nnext\nclose b3\nquarry f3\npatch c2 60\n", 3)
-    expect closing.contains("*██^60 *30 ██^45 *30 ██^45 *30 ██*\n")
-    expect closing.contains(
-      "*██ B3     ██C3 hall ██D3 hall ██E3 hall ██\n3       ·   *██ closed ██"
-    )
-    expect closing.contains("""
-      You leave with 86,425 kr and 3.5 stars.
-      Ice: 173,835 wall + 126,000 store + 165 water = 300,000 kg
-      """)
-  })
-}
-
-test "quit keeps its own heading when the last bedroom has just been given up" with scenarios {
-  scenarios.run(main, autostart: false, () => {
-    closing =
-      quit_after("build hall d2\nbuild bed d3\ndoor d2\nnext\nbook all\nnext\nclose d3\n", 5)
-    expect closing.starts_with("══ You walked away on 8 February ═")
-    expect closing.contains("\nYou leave with 19,600 kr and 3.1 stars.\n")
-  })
-}
-
-test "quit in week 12 shows the score of eleven weeks" with scenarios {
-  scenarios.run(main, autostart: false, () => {
-    weeks = "book all\npatch all\nsnow all\nnext\n".repeat(11)
-    closing = quit_after("sample\nnext\n{weeks}book all\n")
-    expect closing.starts_with("══ You walked away on 19 April ═")
-    expect closing.contains("""
-      Your last guests slept on the night of 18 April. An ice hotel in late April!
-      1,421 guest nights melted 65,010 liters of your hotel.
-      You leave with 1,972,900 kr and 4.2 stars.
-      Ice: 170,061 wall + 12,252 store + 117,687 water = 300,000 kg
-      """)
   })
 }

@@ -58,18 +58,6 @@ test "a door that has been walled in makes no difference to the week" {
   expect walled_in.ice == after(rest).game.hotel.building.ice
 }
 
-test "quit breaks this week's tours, booked or not, and later promises, and pays for releases" {
-  var session = overbooked()
-  left = session.game.kronor - 2 * 54_000 - 9_000 - 24_000 / 2
-  type_lines(edit session, [
-    "book all", "promise 11 1", "promise 12 1", "release 12 1", "promise 13 1", "undo",
-  ])
-
-  expect reply_to(edit session, "quit").contains(
-    "\nPromises: 0 kept, 4 broken, 129,000 kr in damages.\nYou leave with {left.with_commas()} kr "
-  )
-}
-
 test "the last room goes to a tour, or else to the best offer, or else to the lowest number" {
   (bookings, moved, bused, purse) = each(
     ("book 1 c2\nbook 9 a2", "Tour 9 has to move from A2", "Novak has to leave C2", -46_000),
