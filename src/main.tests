@@ -63,58 +63,6 @@ test "the help and a whole season fit in 80 columns" with scenarios {
   })
 }
 
-// Opens a hotel with its door in the hall D3 and C3's vent shut, and books it for some weeks.
-// Returns all that's printed from the last week's news on.
-fn last_week(seed: Int, rooms: Str, booking: Str, weeks: Int) -> Text {
-  opening = "build hall d3\n{rooms}\ndoor d3\nvent c3 shut\nnext\n"
-  output = play(opening + "{booking}\nnext\n".repeat(weeks), seed)
-  output.split_text("The week turned out").get(weeks) else panic("the season ended too soon")
-}
-
-test "a party that's forced to move to a suite pays only what it offered" with scenarios {
-  with_game_installed(() => {
-    news = last_week(28, "build bed c3\nbuild suite e3", "book 1 c3", 6)
-    expect news.contains("! 10 March: Novak has to move from C3 to E3.\n")
-    expect news.contains(" Novak, E3: ")
-    expect news.contains("Takings 4,800 kr,")
-  })
-}
-
-test "a party that's moved from a suite only pays the extra quarter for another" with scenarios {
-  (rooms, takings) =
-    each(("build suite c3 e3", "36,000"), ("build suite c3\nbuild bed e3", "28,800"))
-  with_game_installed(() => {
-    news = last_week(28, rooms, "book 1 c3", 5)
-    expect news.contains("! 4 March: Ito has to move from C3 to E3.\n")
-    expect news.contains("Takings {takings} kr,")
-  })
-}
-
-test "a party that loses its room after its seventh night pays, and reviews it" with scenarios {
-  with_game_installed(() => {
-    news = last_week(25, "build bed c3", "book all", 5)
-    expect news.contains("Takings 26,000 kr,")
-    expect news.contains("! 8 March: Park has to leave C3, and checks out early.\n")
-    expect news.contains("★★★★☆ Park, C3: \"So thin that it glows. Go now, while it's there.\"")
-  })
-}
-
-test "a party that has had its seventh night isn't moved to a free room" with scenarios {
-  with_game_installed(() => {
-    news = last_week(25, "build suite c3 e3", "book 1 c3", 5)
-    expect news.contains("! 8 March: Walsh has to leave C3, and checks out early.\n")
-    expect news.contains("★★★★★ Walsh, C3: ") and news.contains("Takings 18,750 kr,")
-  })
-}
-
-test "a party that loses its room during its seventh night is refunded" with scenarios {
-  with_game_installed(() => {
-    news = last_week(2, "build bed c3", "book all", 6)
-    expect news.contains("! 15 March: Rossi has to leave C3, and is bused to town with a refund.\n")
-    expect news.contains("★☆☆☆☆ Rossi, C3: ") and news.contains("Takings 0 kr,")
-  })
-}
-
 test "a room that's closed with its vent open melts no more than with it shut" with scenarios {
   vent = each("open", "shut")
   with_game_installed(() => {

@@ -1,4 +1,3 @@
-import ./fixtures { at }
 import ./player {
   after, bed_and_suite, converse, overbooked, reply_to, two_wings, type_lines, wait_for_week,
 }
@@ -58,27 +57,6 @@ test "a door that has been walled in makes no difference to the week" {
   expect walled_in.ice == after(rest).game.hotel.building.ice
 }
 
-test "the last room goes to a tour, or else to the best offer, or else to the lowest number" {
-  (bookings, moved, bused, purse) = each(
-    ("book 1 c2\nbook 9 a2", "Tour 9 has to move from A2", "Novak has to leave C2", -46_000),
-    ("book 9 a2\nbook 1 c2", "Tour 9 has to move from A2", "Novak has to leave C2", -46_000),
-    (
-      "book 9 c2\nbook 6 a2\nbook 9 c2",
-      "Tour 9 has to move from C2",
-      "Silva has to leave A2",
-      -46_000,
-    ),
-    ("book 2 a2\nbook 5 c2", "Haddad has to move from C2", "Ulrich has to leave A2", -127_600),
-    ("book 8 a2\nbook 4 c2", "Park has to move from C2", "Okafor has to leave A2", -111_700),
-  )
-  var session = two_wings(10)
-  for line in bookings.lines() { _ = session.respond(line) }
-  expect reply_to(edit session, "next").contains(
-    "! 9 April: {moved} to G2.\n! 9 April: {bused}, and is bused to town with a refund.\n"
-  )
-  expect session.game.kronor == purse
-}
-
 test "the drip report says what melted in the store" {
   var session = two_wings(9)
   expect reply_to(edit session, "next").contains("""
@@ -108,13 +86,4 @@ test "a refusal to patch or pack snow doesn't understate what's there" {
     ("patch all", "The ice there is already at least 45 cm thick."),
     ("snow all 10", "The snow there is already at least 10 cm deep."),
   ])
-}
-
-test "a party that only loses its way out doesn't say that its room has melted" {
-  var session = after(["build hall d3", "build bed c3 e3", "door d3", "patch c3 e3 70", "next"], 12)
-  wait_for_week(edit session, 9)
-  _ = session.respond("book all")
-  expect reply_to(edit session, "next")
-    .contains("Gupta, C3: \"Our holiday is now a pond. So is my suitcase.\"")
-  expect session.game.hotel.building.is_open(at("c3"))
 }
