@@ -2,6 +2,7 @@ import ./building { Lamps, Vent }
 import ./fixtures { at, drawn, melt_to }
 import ./floor_plan
 import ./hotel { Hotel }
+import ./player { after }
 import ./weather { Sky, Weather }
 
 const dark_day = -42  // The winter solstice.
@@ -137,4 +138,10 @@ test "a door lets in the frost if the floor plan shows it, and otherwise does no
   } else {
     expect air[0] == air[1]
   }
+}
+
+test "a door that has been walled in makes no difference to the week" {
+  rest = ["build hall d2-d3", "build bed c3 e3", "door d2", "vent all shut", "next", "next"]
+  walled_in = after(["build hall d3", "door d3 north"] + rest).game.hotel.building
+  expect walled_in.ice == after(rest).game.hotel.building.ice
 }

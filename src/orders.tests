@@ -1,4 +1,5 @@
 import ./fixtures { at }
+import ./player { after, converse }
 
 fn area(word: Str) -> List<Spot> { plot.parse_area(word) else panic("not an area") }
 
@@ -115,4 +116,13 @@ test "a layer is refused just when it's all at least that thick, and the refusal
     == if thinnest_ice >= cm { "The ice there is already at least {cm} cm thick." } else { none }
   expect refusal(game, :snow(rooms, cm))
     == if thinnest_snow >= cm { "The snow there is already at least {cm} cm deep." } else { none }
+}
+
+test "a refusal to patch or pack snow doesn't understate what's there" {
+  var session = after(["sample"])
+  converse(edit session, [
+    ("patch all 30", "The ice there is already at least 30 cm thick."),
+    ("patch all", "The ice there is already at least 45 cm thick."),
+    ("snow all 10", "The snow there is already at least 10 cm deep."),
+  ])
 }

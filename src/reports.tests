@@ -1,6 +1,7 @@
 import ./fixtures { at, drawn, melt_to }
 import ./guests { Party }
 import ./hotel { Hotel }
+import ./player { after, reply_to, two_wings, wait_for_week }
 
 // It's late April, and Berg has the only bedroom, whose south wall is nearly gone.
 fn last_week() -> (Season, Report) {
@@ -61,4 +62,26 @@ test "a few liters aren't reported as a lost centimeter" {
 test "the season ends with a plan of the ruin" {
   expect closing(last_week().0, "The last room closed")
     .contains(each("██ closed ██", "██░░░░░░░░██"))
+}
+
+test "the drip report says what melted in the store" {
+  var session = two_wings(9)
+  expect reply_to(edit session, "next").contains("""
+    Also melted: 28,166 liters in the store, 0 in rooms already closed.
+    49,362 liters of ice melted
+    """)
+}
+
+test "the drip report and the forecast say what melted in rooms that had closed" {
+  var session = after(["sample", "next"])
+  expect not reply_to(edit session, "forecast").contains("Also melted")
+  wait_for_week(edit session, 9)
+  _ = session.respond("close b3 f3")
+  expect reply_to(edit session, "next")
+    .contains("\nAlso melted: 23,043 liters in the store, 216 in rooms already closed.\n")
+  _ = session.respond("patch all 70")
+  expect reply_to(edit session, "forecast")
+    .contains("\nAlso melted: 0 liters in the store, 91 in rooms already closed.\n")
+  expect reply_to(edit session, "next")
+    .contains("\nAlso melted: 0 liters in the store, 1,458 in rooms already closed.\n")
 }

@@ -1,6 +1,4 @@
-import ./player {
-  after, bed_and_suite, converse, overbooked, reply_to, two_wings, type_lines, wait_for_week,
-}
+import ./player { after }
 
 // Lets a test in another file carry on from a game that it has set up by hand.
 pub fn session_of(take game: Season) -> Session { Session { game } }
@@ -49,41 +47,4 @@ test "a forecast warns of a room that will close, and changes nothing" {
   }
 
   expect was_warned
-}
-
-test "a door that has been walled in makes no difference to the week" {
-  rest = ["build hall d2-d3", "build bed c3 e3", "door d2", "vent all shut", "next", "next"]
-  walled_in = after(["build hall d3", "door d3 north"] + rest).game.hotel.building
-  expect walled_in.ice == after(rest).game.hotel.building.ice
-}
-
-test "the drip report says what melted in the store" {
-  var session = two_wings(9)
-  expect reply_to(edit session, "next").contains("""
-    Also melted: 28,166 liters in the store, 0 in rooms already closed.
-    49,362 liters of ice melted
-    """)
-}
-
-test "the drip report and the forecast say what melted in rooms that had closed" {
-  var session = after(["sample", "next"])
-  expect not reply_to(edit session, "forecast").contains("Also melted")
-  wait_for_week(edit session, 9)
-  _ = session.respond("close b3 f3")
-  expect reply_to(edit session, "next")
-    .contains("\nAlso melted: 23,043 liters in the store, 216 in rooms already closed.\n")
-  _ = session.respond("patch all 70")
-  expect reply_to(edit session, "forecast")
-    .contains("\nAlso melted: 0 liters in the store, 91 in rooms already closed.\n")
-  expect reply_to(edit session, "next")
-    .contains("\nAlso melted: 0 liters in the store, 1,458 in rooms already closed.\n")
-}
-
-test "a refusal to patch or pack snow doesn't understate what's there" {
-  var session = after(["sample"])
-  converse(edit session, [
-    ("patch all 30", "The ice there is already at least 30 cm thick."),
-    ("patch all", "The ice there is already at least 45 cm thick."),
-    ("snow all 10", "The snow there is already at least 10 cm deep."),
-  ])
 }
