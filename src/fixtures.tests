@@ -1,6 +1,15 @@
 // Helpers that the tests share.
-import ./building { Building, Kind }
+import ./building { Building, Kind, Lamps, Vent }
+import ./guests { Party }
 import ./plot { Slab, Spot }
+import ./weather { Weather }
+
+pub const thaw = Weather { celsius: 3, sky: :clear }
+
+// A party for tests in which the name doesn't matter.
+pub fn berg(kind: guests.Kind, number: Int = 1, offer: Int = 10_000) -> Party {
+  Party { number, name: "Berg", kind, offer }
+}
 
 pub fn at(name: Str) -> Spot { Spot.parse(name) else panic("not a spot") }
 
@@ -33,6 +42,17 @@ pub fn drawn(lines: [Str]) -> Building {
   }
 
   building
+}
+
+// Builds one row of rooms, as `drawn` does, and sets A1's vent and lamps.
+pub fn fitted(plan: Str, vent: Vent = :night, lamps: Lamps = :bright) -> Building {
+  var site = drawn([plan])
+  site.refit(at("a1"), (edit room) => {
+    room.vent = vent
+    room.lamps = lamps
+  })
+
+  site
 }
 
 // Melts a slab until this many kilograms of it are left.

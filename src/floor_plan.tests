@@ -1,5 +1,4 @@
-import ./fixtures { at, drawn, melt_to }
-import ./guests { Party }
+import ./fixtures { at, berg, drawn, melt_to }
 
 fn small_hotel() -> Hotel {
   var site = drawn(["bNs", "br"])
@@ -9,7 +8,7 @@ fn small_hotel() -> Hotel {
   melt_to(edit site, at("b2").wall(:south), 900)
   site.refit(at("b2"), (edit room) => room.is_open = false)
   var inn = Hotel(site)
-  inn.check_in(Party { number: 1, name: "Berg", kind: :couple, offer: 1 }, at("c1"))
+  inn.check_in(berg(:couple), at("c1"))
   inn
 }
 

@@ -1,5 +1,5 @@
-import ./building { Lamps, Vent }
-import ./fixtures { at, drawn, melt_to }
+import ./building { Vent }
+import ./fixtures { at, drawn, fitted, melt_to, thaw }
 import ./floor_plan
 import ./hotel { Hotel }
 import ./player { after }
@@ -8,8 +8,8 @@ import ./weather { Sky, Weather }
 const dark_day = -42  // The winter solstice.
 const april_day = 73
 
-const bitter = Weather { celsius: -15, sky: :overcast }
-const thaw = Weather { celsius: 2, sky: :clear }
+const hard_frost = Weather { celsius: -15, sky: :overcast }
+const slight_thaw = Weather { ..thaw, celsius: 2 }
 
 // Repeats one day for a week, with this much body heat in A1, and returns the last hour's air.
 fn run_week(edit site: Building, day: Int, week: Weather, watts: F64 = 0.0) -> Air {
@@ -23,16 +23,6 @@ fn run_week(edit site: Building, day: Int, week: Weather, watts: F64 = 0.0) -> A
   air
 }
 
-fn one_room(vent: Vent, lamps: Lamps = :bright) -> Building {
-  var site = drawn(["b"])
-  site.refit(at("a1"), (edit room) => {
-    room.vent = vent
-    room.lamps = lamps
-  })
-
-  site
-}
-
 fn melted(take site: Building, day: Int, week: Weather, watts: F64 = 0.0) -> Int {
   before = site.ice.built_kilograms()
   _ = run_week(edit site, day, week, watts)
@@ -44,20 +34,21 @@ test "an empty hotel loses nothing in a dark frost, even slivers, and gets no co
   site.pack_snow([at("a1")], each(1, 40))
   melt_to(edit site, at("b1").roof(), each(0, 1, 4_000))
   water = site.ice.water
-  _ = run_week(edit site, dark_day, bitter)
+  _ = run_week(edit site, dark_day, hard_frost)
   expect site.ice.water == water and site.snow.water == 0
   expect site.ice.built.all((_, piece) => piece.celsius() > -17.5)
 }
 
 test "sunlight, bodies and lamps each melt more" {
-  plain = melted(one_room(:shut, :dim), april_day, Weather { ..thaw, sky: :overcast })
-  expect melted(one_room(:shut, :dim), april_day, thaw) > plain
-  expect melted(one_room(:shut, :dim), april_day, Weather { ..thaw, sky: :overcast }, 300.0) > plain
-  expect melted(one_room(:shut), april_day, Weather { ..thaw, sky: :overcast }) > plain
+  sunless = Weather { ..slight_thaw, sky: :overcast }
+  plain = melted(fitted("b", :shut, :dim), april_day, sunless)
+  expect melted(fitted("b", :shut, :dim), april_day, slight_thaw) > plain
+  expect melted(fitted("b", :shut, :dim), april_day, sunless, 300.0) > plain
+  expect melted(fitted("b", :shut), april_day, sunless) > plain
 }
 
 test "a kilowatt in a shut room melts about the 1,811 kg a week that it should" {
-  var site = one_room(:shut)
+  var site = fitted("b", :shut)
   site.pack_snow([at("a1")], 70)
   mild = Weather { celsius: 0, sky: :overcast }
   _ = run_week(edit site, dark_day, mild, 1_000.0)  // This takes the cold out of the walls.
@@ -66,10 +57,10 @@ test "a kilowatt in a shut room melts about the 1,811 kg a week that it should" 
 }
 
 test "the south wall goes before the north, and snow saves both" {
-  var bare = one_room(:night), packed = one_room(:night)
+  var bare = fitted("b", :night), packed = fitted("b", :night)
   packed.pack_snow([at("a1")], 50)
-  _ = run_week(edit bare, april_day, thaw)
-  _ = run_week(edit packed, april_day, thaw)
+  _ = run_week(edit bare, april_day, slight_thaw)
+  _ = run_week(edit packed, april_day, slight_thaw)
   expect bare.ice_cm(at("a1").wall(:south)) < bare.ice_cm(at("a1").wall(:north))
   expect packed.ice.built_kilograms() > bare.ice.built_kilograms() + 1_000
   expect packed.snow.water > 0
@@ -77,16 +68,17 @@ test "the south wall goes before the north, and snow saves both" {
 
 test "an open vent helps in a frost, and hurts in a thaw" {
   frost = Weather { celsius: -4, sky: :hazy }
-  expect melted(one_room(:open), 40, frost, 1_500.0) < melted(one_room(:shut), 40, frost, 1_500.0)
+  expect melted(fitted("b", :open), 40, frost, 1_500.0)
+    < melted(fitted("b", :shut), 40, frost, 1_500.0)
   warm = Weather { celsius: 8, sky: :hazy }
-  expect melted(one_room(:open), 90, warm) > melted(one_room(:night), 90, warm)
-  expect melted(one_room(:night), 90, warm) > melted(one_room(:shut), 90, warm)
+  expect melted(fitted("b", :open), 90, warm) > melted(fitted("b", :night), 90, warm)
+  expect melted(fitted("b", :night), 90, warm) > melted(fitted("b", :shut), 90, warm)
 }
 
 test "once a room has closed, how its vent was set makes no difference to the heat" {
-  conditions = each(bitter, thaw)
+  conditions = each(hard_frost, slight_thaw)
   outcomes = [each(Vent.all), Vent.shut].map(vent => {
-    var site = one_room(vent)
+    var site = fitted("b", vent)
     site.refit(at("a1"), (edit room) => room.is_open = false)
     air = run_week(edit site, april_day, conditions)
     (air, site.ice)
@@ -99,7 +91,7 @@ test "the thinner a shared wall, the more a party warms the room next door" {
   next_door = [4_500, 3_000, 2_000].map(kilograms => {
     var site = drawn(["bb"])
     melt_to(edit site, at("a1").wall(:east), kilograms)
-    run_week(edit site, dark_day, bitter, 1_500.0).get(at("b1")) else panic("B1 has air")
+    run_week(edit site, dark_day, hard_frost, 1_500.0).get(at("b1")) else panic("B1 has air")
   })
 
   expect next_door[0] + 0.1 < next_door[1] and next_door[1] + 0.1 < next_door[2]
@@ -130,7 +122,7 @@ test "a door lets in the frost if the floor plan shows it, and otherwise does no
   })
 
   plan = floor_plan.draw(Hotel(versions[0]), true)
-  air = versions.map(site => settle_air(site, Air(), Map(), bitter.outdoors(dark_day, 2)))
+  air = versions.map(site => settle_air(site, Air(), Map(), hard_frost.outdoors(dark_day, 2)))
   if ["↑", "→", "←", "↓"].any(arrow => plan.contains(arrow)) {
     expect air[0].get(hall) is some(with_door)
       and air[1].get(hall) is some(without)

@@ -1,4 +1,4 @@
-import ./fixtures { at }
+import ./fixtures { at, berg }
 import ./player { after, converse, reply_to, type_lines }
 
 fn area(word: Str) -> List<Spot> { plot.parse_area(word) else panic("not an area") }
@@ -89,7 +89,7 @@ test "a canceled booking frees its room" {
 test "the suite is kept for the honeymoon, though the stags offer more" {
   var game = sample_hotel()
   game.enquiries = [
-    Party { number: 1, name: "Berg", kind: :stag, offer: 22_000 },
+    berg(:stag, offer: 22_000),
     Party { number: 2, name: "Ito", kind: :honeymoon, offer: 13_000 },
   ]
   expect carry_out(edit game, :book_all).lines()

@@ -1,21 +1,20 @@
-import ./fixtures { at, drawn, melt_to }
-import ./guests { Party }
+import ./fixtures { at, berg, drawn, melt_to }
 import ./hotel { Hotel }
 import ./player { after, reply_to, two_wings, wait_for_week }
 
 // It's late April, and Berg has the only bedroom, whose south wall is nearly gone.
-fn last_week() -> (Season, Report) {
+fn ruinous_week() -> (Season, Report) {
   var site = drawn(["bN"])
   melt_to(edit site, at("a1").wall(:south), 2_400)
   var game = Season { seed: 1, hotel: Hotel(site), week: 11, today: 77 }
   game.open()
-  game.hotel.check_in(Party { number: 1, name: "Berg", kind: :couple, offer: 9_000 }, at("a1"))
+  game.hotel.check_in(berg(:couple), at("a1"))
   report = game.run_week()
   (game, report)
 }
 
 test "the ice account adds up as it's printed" {
-  line = account("Ice", last_week().0.hotel.building.ice)
+  line = account("Ice", ruinous_week().0.hotel.building.ice)
   [wall, store, water, total] = line.replace(",", "")
       .words()
       .filter_map(word => word.to_int()) else {
@@ -26,7 +25,7 @@ test "the ice account adds up as it's printed" {
 }
 
 test "a bad week is reported" {
-  text = of_week(last_week().1)
+  text = of_week(ruinous_week().1)
   expect text.contains("April: A1 is condemned. Its south wall is under 20 cm.\n")
   expect text.contains("April: Berg has to leave A1, and is bused to town with a refund.\n")
   expect text.contains("★☆☆☆☆ Berg, A1: ")
@@ -35,14 +34,14 @@ test "a bad week is reported" {
 }
 
 test "a forecast tells of an early checkout" {
-  report = last_week().1
+  report = ruinous_week().1
   leaving = Incident.checked_out_early(report.checkouts[0].visit.party, at("a1"))
   expect forecast(Log { ..report.log, incidents: [(35, leaving)] }, Ledger())
     .ends_with("! 8 March: Berg has to leave A1, and checks out early.")
 }
 
 test "the closing words go by the last guests, and not the last room" {
-  game = last_week().0
+  game = ruinous_week().0
   expect closing(game, "The last room closed").contains("An ice hotel in late April!")
   expect closing(Season { ..game, last_guest_night: 58 }, "The last room closed")
     .contains("31 March. April never came.")
@@ -60,7 +59,7 @@ test "a few liters aren't reported as a lost centimeter" {
 }
 
 test "the season ends with a plan of the ruin" {
-  expect closing(last_week().0, "The last room closed")
+  expect closing(ruinous_week().0, "The last room closed")
     .contains(each("██ closed ██", "██░░░░░░░░██"))
 }
 

@@ -1,5 +1,5 @@
 import ./building { Building, Lamps, Vent }
-import ./fixtures { at, drawn, melt_to }
+import ./fixtures { at, berg, drawn, fitted, melt_to, thaw }
 import ./guests { Kind, Party }
 import ./hotel { Hotel }
 import ./plain_week
@@ -8,17 +8,6 @@ import ./weather { Weather }
 
 const mild = Weather { celsius: -5, sky: :overcast }
 const bitter = Weather { celsius: -16, sky: :overcast }
-const thaw = Weather { celsius: 3, sky: :clear }
-
-fn set_up(plan: Str, vent: Vent = :night, lamps: Lamps = :bright) -> Building {
-  var site = drawn([plan])
-  site.refit(at("a1"), (edit room) => {
-    room.vent = vent
-    room.lamps = lamps
-  })
-
-  site
-}
 
 // Returns what the party in A1 felt, and their stars. A second party would be in B1.
 fn verdict(
@@ -28,9 +17,7 @@ fn verdict(
   day: Int = 0,
 ) -> (List<Impression>, Int) {
   var inn = Hotel(site), rng = random.new(1)
-  for i, kind in kinds {
-    inn.check_in(Party { number: i, name: "Berg", kind, offer: 1 }, at(["a1", "b1"][i]))
-  }
+  for i, kind in kinds { inn.check_in(berg(kind, i), at(["a1", "b1"][i])) }
 
   log = week.run(edit inn, day, conditions)
   visit = log.visits.get(0) else panic("they checked in")
@@ -38,19 +25,19 @@ fn verdict(
 }
 
 test "wishes that are met earn stars, and those that aren't cost them" {
-  expect verdict(set_up("bN"), [:couple], mild) == ([:slept_well], 4)
-  expect verdict(set_up("bN"), [:honeymoon], mild) == ([:no_suite, :slept_well], 3)
-  expect verdict(set_up("sN"), [:honeymoon], mild) == ([:suite, :slept_well], 5)
-  expect verdict(set_up("bN"), [:stag], mild) == ([:no_bar, :slept_well], 3)
-  expect verdict(set_up("brN"), [:stag], mild) == ([:bar, :slept_well], 5)
-  expect verdict(set_up("bN"), [:stargazer], mild) == ([:glare, :slept_well], 3)
-  expect verdict(set_up("bN", lamps: :dim), [:stargazer], mild) == ([:saw_stars, :slept_well], 5)
-  expect verdict(set_up("bN", lamps: :dim), [:film_crew], mild) == ([:gloom, :slept_well], 3)
+  expect verdict(fitted("bN"), [:couple], mild) == ([:slept_well], 4)
+  expect verdict(fitted("bN"), [:honeymoon], mild) == ([:no_suite, :slept_well], 3)
+  expect verdict(fitted("sN"), [:honeymoon], mild) == ([:suite, :slept_well], 5)
+  expect verdict(fitted("bN"), [:stag], mild) == ([:no_bar, :slept_well], 3)
+  expect verdict(fitted("brN"), [:stag], mild) == ([:bar, :slept_well], 5)
+  expect verdict(fitted("bN"), [:stargazer], mild) == ([:glare, :slept_well], 3)
+  expect verdict(fitted("bN", lamps: :dim), [:stargazer], mild) == ([:saw_stars, :slept_well], 5)
+  expect verdict(fitted("bN", lamps: :dim), [:film_crew], mild) == ([:gloom, :slept_well], 3)
 }
 
 test "an open vent freezes a family, and a shut one stifles it" {
-  expect verdict(set_up("bN", :open), [:family], bitter) == ([:family_froze], 1)
-  expect verdict(set_up("bN", :shut), [:family], mild) == ([:stuffy, :slept_well], 3)
+  expect verdict(fitted("bN", :open), [:family], bitter) == ([:family_froze], 1)
+  expect verdict(fitted("bN", :shut), [:family], mild) == ([:stuffy, :slept_well], 3)
 }
 
 test "the cold costs anyone else one star, and they only blame a vent that's in use" {
@@ -59,14 +46,14 @@ test "the cold costs anyone else one star, and they only blame a vent that's in 
     (Vent.night, Impression.froze_in_draft),
     (Vent.open, Impression.froze_in_draft),
   )
-  expect verdict(set_up("bN", vent), [:couple], bitter) == ([felt], 2)
+  expect verdict(fitted("bN", vent), [:couple], bitter) == ([felt], 2)
 }
 
 test "only a glaciologist likes a thaw" {
   hard_thaw = Weather { ..thaw, celsius: 8 }
-  expect verdict(set_up("bN"), [:couple], thaw, 70) == ([:dripped_on, :walls_glowed], 3)
-  expect verdict(set_up("bN"), [:couple], hard_thaw, 70) == ([:soaked, :walls_glowed], 2)
-  expect verdict(set_up("bN"), [:glaciologist], each(thaw, hard_thaw), 70).1 == 5
+  expect verdict(fitted("bN"), [:couple], thaw, 70) == ([:dripped_on, :walls_glowed], 3)
+  expect verdict(fitted("bN"), [:couple], hard_thaw, 70) == ([:soaked, :walls_glowed], 2)
+  expect verdict(fitted("bN"), [:glaciologist], each(thaw, hard_thaw), 70).1 == 5
 }
 
 test "a stag party is heard through a thin wall, but not a thick one" {
@@ -106,7 +93,7 @@ test "stags are heard by just those who spend some of a night behind a thin wall
     if lodging.has_thin_east_wall { melt_to(edit site, room.wall(:east), 3_900) }
     if lodging.lodger == :nobody { continue }
     kind: Kind = if lodging.lodger == :stags { :stag } else { :couple }
-    parties.push((room, Party { number, name: "Berg", kind, offer: 1 }))
+    parties.push((room, berg(kind, number)))
   }
 
   var inn = Hotel(site)
@@ -121,7 +108,7 @@ test "stags are heard by just those who spend some of a night behind a thin wall
 }
 
 test "nothing makes up for being sent to town" {
-  var site = set_up("srN")
+  var site = fitted("srN")
   melt_to(edit site, at("a1").roof(), 2_050)
   expect verdict(site, [each(Kind.all)], thaw, 70).1 == 1
 }
@@ -129,24 +116,28 @@ test "nothing makes up for being sent to town" {
 test "leaving after the seventh night costs no star, though an earlier move does" {
   var inn = Hotel(drawn(["bNb"])), rng = random.new(1)
   log = week.run(edit inn, 0, mild)
-  party = Party { number: 1, name: "Berg", kind: :couple, offer: 1 }
-  visit = Visit { party, room: at("a1"), nights: 7, left_for_town: each(false, true) }
+  visit = Visit {
+    party: berg(:couple),
+    room: at("a1"),
+    nights: 7,
+    left_for_town: each(false, true),
+  }
+
   expect write(visit, log, [], edit rng).stars == 4
   expect write(Visit { ..visit, earlier_rooms: [at("c1")] }, log, [], edit rng).stars == 3
 }
 
 test "the review of a room that was condemned goes by the vent that the player set" {
-  var inn = Hotel(set_up("bN", :open))
+  var inn = Hotel(fitted("bN", :open))
   var log = week.run(edit inn, 0, bitter)
   log.after.refit(at("a1"), (edit room) => room.is_open = false)
-  party = Party { number: 1, name: "Berg", kind: :film_crew, offer: 1 }
-  visit = Visit { party, room: at("a1"), nights: 7, left_for_town: true }
+  visit = Visit { party: berg(:film_crew), room: at("a1"), nights: 7, left_for_town: true }
   expect impressions(visit, log) == [:froze_in_draft]
 }
 
 test "whatever a guest might say of the vent, the lamps, the suite or the bar is so" {
   (vent, lamps, plan) = (each(Vent.all), each(Lamps.all), each("bN", "srN"))
-  felt = verdict(set_up(plan, vent, lamps), [each(Kind.all)], each(mild, bitter)).0
+  felt = verdict(fitted(plan, vent, lamps), [each(Kind.all)], each(mild, bitter)).0
   sayings = felt.flat_map(impression => comments(impression)).join("\n")
   facts: List<(Text, Bool)> = [
     ("Shut the vent", vent != :shut),
@@ -163,7 +154,7 @@ test "whatever a guest might say of the vent, the lamps, the suite or the bar is
 }
 
 test "nothing that a party might say, once it has lost its way out, turns its room to water" {
-  var site = set_up(each("bN", "sN", "bhNb"))
+  var site = fitted(each("bN", "sN", "bhNb"))
   melt_to(edit site, at("b1").roof(), each(2_050, 2_800, 3_350))
   felt = verdict(site, [each(Kind.all)], thaw, 70).0
   for saying in felt.flat_map(impression => comments(impression)) {

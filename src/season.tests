@@ -1,4 +1,4 @@
-import ./fixtures { at, drawn, melt_to }
+import ./fixtures { at, berg, drawn, melt_to }
 import ./guests { Kind }
 
 fn opened(site: Building, seed: Int = 1) -> Season {
@@ -7,14 +7,12 @@ fn opened(site: Building, seed: Int = 1) -> Season {
   season
 }
 
-fn party(number: Int, kind: Kind) -> Party { Party { number, name: "Berg", kind, offer: 10_000 } }
-
 expect opened(drawn(["bh"])) fails Refusal { .. }
 
 test "takings are the offers, a quarter more for a suite and the bar bills, less upkeep" {
   var season = opened(drawn(["brs", " S"]))
-  season.hotel.check_in(party(1, :couple), at("a1"))
-  season.hotel.check_in(party(2, :family), at("c1"))
+  season.hotel.check_in(berg(:couple), at("a1"))
+  season.hotel.check_in(berg(:family, 2), at("c1"))
   report = season.run_week()
   expect report.checkouts.map(checkout => checkout.paid) == [10_000 + 2_100, 12_500 + 4_200]
   expect season.kronor == 28_800 - 4 * 2_000
@@ -34,8 +32,8 @@ test "a party pays the extra quarter just when every room that it had was a suit
   }
 
   var season = Season { ..opened(site), week: 13, today: 91 }
-  season.hotel.check_in(party(1, :couple), at("c1"))  // A booking that's changed doesn't count.
-  season.hotel.check_in(party(1, :couple), at("a1"))
+  season.hotel.check_in(berg(:couple), at("c1"))  // A booking that's changed doesn't count.
+  season.hotel.check_in(berg(:couple), at("a1"))
   checkout = season.run_week().checkouts[0]
   expect checkout.visit.room == rooms[moves]
   expect checkout.paid == if kinds[..moves + 1].has('b') { 10_000 } else { 12_500 }
@@ -46,7 +44,7 @@ test "a party that's sent to town pays nothing, and a critic's word goes furthes
   melt_to(edit site, at("a1").roof(), 2_100)
   var season = Season { ..opened(site), week: 13, today: 91 }
   (kind, reputation) = each((Kind.couple, 28), (Kind.critic, 23))
-  season.hotel.check_in(party(1, kind), at("a1"))
+  season.hotel.check_in(berg(kind), at("a1"))
   expect season.run_week().checkouts[0].paid == 0
   expect season.phase == :over and season.reputation == reputation
 }
@@ -54,7 +52,7 @@ test "a party that's sent to town pays nothing, and a critic's word goes furthes
 test "guests are blamed for what they melt, and an empty hotel's aren't" {
   var season = Season { ..opened(drawn(["bN"])), week: 11, today: 77 }
   expect season.run_week().guest_liters == 0
-  season.hotel.check_in(party(1, :stag), at("a1"))
+  season.hotel.check_in(berg(:stag), at("a1"))
   expect season.run_week().guest_liters > 300
 }
 
@@ -76,7 +74,7 @@ test "six parties who had the same week each find their own words" {
   // In week 15 their rooms last until the final morning, and in week 18 they don't.
   (number, paid) = each((15, 10_000), (18, 0))
   var season = Season { ..opened(drawn(["bbb", "hhE", "bbb"])), week: number, today: 7 * number }
-  for i, room in season.hotel.free_rooms() { season.hotel.check_in(party(i, :stag), room) }
+  for i, room in season.hotel.free_rooms() { season.hotel.check_in(berg(:stag, i), room) }
   checkouts = season.run_week().checkouts
   expect checkouts.all(checkout => checkout.visit.left_for_town and checkout.paid == paid)
   expect Set.of(checkouts.map(checkout => checkout.review.comment)).size == 6

@@ -1,36 +1,32 @@
 import random { Rng }
 import ./building { Vent }
-import ./fixtures { at, drawn, melt_to }
+import ./fixtures { at, berg, drawn, melt_to, thaw }
 import ./guests { Kind }
 import ./plain_week
 
 const frost = Weather { celsius: -12, sky: :overcast }
-const thaw = Weather { celsius: 3, sky: :clear }
-
-fn stags() -> Party {
-  Party { number: 1, name: "Berg", kind: :stag, offer: 22_000 }
-}
 
 // The stag party is in A1, and one slab is thin. By default it's a day or so from being unsafe.
 fn on_the_brink(plan: Str, slab: Slab, kilograms: Int = 2_150) -> Hotel {
   var site = drawn([plan])
   melt_to(edit site, slab, kilograms)
   var inn = Hotel(site)
-  inn.check_in(stags(), at("a1"))
+  inn.check_in(berg(:stag), at("a1"))
   inn
 }
 
 test "a quiet week is seven nights, and then the guests go home" {
   var inn = Hotel(drawn(["brE"]))
-  inn.check_in(stags(), at("a1"))
+  inn.check_in(berg(:stag), at("a1"))
   log = run(edit inn, 0, frost)
-  expect log.visits.values() == [Visit { party: stags(), room: at("a1"), nights: 7, bar_nights: 7 }]
+  expect log.visits.values()
+    == [Visit { party: berg(:stag), room: at("a1"), nights: 7, bar_nights: 7 }]
   expect log.incidents.is_empty() and log.last_guest_night == 6 and inn.stays.is_empty()
 }
 
 test "guests stay out of a bar that has no way out" {
   var inn = Hotel(drawn(["bN r"]))
-  inn.check_in(stags(), at("a1"))
+  inn.check_in(berg(:stag), at("a1"))
   expect body_heat(inn, 18).keys() == [at("a1")]
   expect run(edit inn, 0, frost).visits.get(1)?.bar_nights == 0
 }
@@ -39,16 +35,16 @@ test "when a room gives way, its guests move to a free one" {
   var inn = on_the_brink("bNb", at("a1").roof())
   log = run(edit inn, 70, thaw)
   expect log.incidents.map(entry => entry.1)
-    == [:condemned(at("a1"), at("a1").roof()), :moved(stags(), at("a1"), at("c1"))]
+    == [:condemned(at("a1"), at("a1").roof()), :moved(berg(:stag), at("a1"), at("c1"))]
   expect log.visits.values()
-    == [Visit { party: stags(), room: at("c1"), earlier_rooms: [at("a1")], nights: 7 }]
+    == [Visit { party: berg(:stag), room: at("c1"), earlier_rooms: [at("a1")], nights: 7 }]
 }
 
 test "when the only way out gives way, they go to town" {
   var inn = on_the_brink("bNb", at("b1").roof())
   log = run(edit inn, 70, thaw)
   expect log.incidents.map(entry => entry.1)
-    == [:condemned(at("b1"), at("b1").roof()), :sent_to_town(stags(), at("a1"))]
+    == [:condemned(at("b1"), at("b1").roof()), :sent_to_town(berg(:stag), at("a1"))]
   expect log.visits.get(1)?.left_for_town == true and log.last_day == 77
 }
 
@@ -97,9 +93,9 @@ test "a party whose room lasts until 8 on its last morning checks out early, and
     if day == 77 { by_hour[last_hour] = incident }
   }
 
-  expect by_hour.get(7) == :sent_to_town(stags(), at("a1"))
+  expect by_hour.get(7) == :sent_to_town(berg(:stag), at("a1"))
   for hour in 8..12 {
-    expect by_hour.get(hour) == :checked_out_early(stags(), at("a1"))
+    expect by_hour.get(hour) == :checked_out_early(berg(:stag), at("a1"))
   }
 }
 
@@ -111,14 +107,9 @@ fn crowded_hotel(edit rng: Rng) -> Hotel {
   var inn = Hotel(site)
   for number, room in rng.sample(inn.free_rooms(), rng.between(3, 6)) {
     is_tour = rng.chance(0.4)
-    party = Party {
-      number,
-      name: if is_tour { "Tour {number}" } else { "Berg" },
-      kind: if is_tour { :family } else { Kind.all[rng.below(Kind.all.size)] },
-      offer: 1_000 * rng.between(1, 3),
-      is_tour,
-    }
-
+    kind: Kind = if is_tour { :family } else { Kind.all[rng.below(Kind.all.size)] }
+    var party = berg(kind, number, offer: 1_000 * rng.between(1, 3))
+    if is_tour { party = Party { ..party, name: "Tour {number}", is_tour } }
     inn.check_in(party, room)
   }
 
