@@ -1,4 +1,4 @@
-// The tour agency, which buys spring rooms ahead. Its weeks count from 1, as the headings do.
+// The tour agency, which buys spring rooms ahead.
 import ./building { Refusal }
 import ./guests { Party }
 import ./week { Visit }

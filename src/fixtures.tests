@@ -1,7 +1,10 @@
 // Helpers that the tests share.
 import ./building { Building, Kind, Lamps, Vent }
+import ./calendar { Week }
 import ./guests { Party }
+import ./hotel { Hotel }
 import ./plot { Slab, Spot }
+import ./season { Season }
 import ./weather { Weather }
 
 pub const thaw = Weather { celsius: 3, sky: :clear }
@@ -59,4 +62,11 @@ pub fn fitted(plan: Str, vent: Vent = :night, lamps: Lamps = :bright) -> Buildin
 pub fn melt_to(edit building: Building, slab: Slab, kilograms: Int) {
   piece = building.ice.piece(slab)
   building.warm(:ice, slab, 334 * (piece.kilograms - kilograms) - piece.heat)
+}
+
+// Returns a game in which this hotel has just opened, on the first day of that week.
+pub fn opened(site: Building, week: Week = 1, seed: Int = 1) -> Season {
+  var game = Season { seed, hotel: Hotel(site), week, today: calendar.first_day(week) }
+  game.open()
+  game
 }

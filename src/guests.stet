@@ -1,5 +1,6 @@
 // The people who want to stay, and what they pay.
 import random { Rng }
+import ./calendar { Week }
 
 // `gear_watts` is the heat of what they bring along, and `rate` is for a week, in kronor.
 pub table Kind | title: Str     | people: Int | gear_watts: Int | rate: Int | wish: Str {
@@ -38,12 +39,13 @@ pub type Reputation = Int where 10 <= it <= 50
 const surnames = "Abara Berg Costa Dubois Eriksson Fraser Gupta Haddad Ito Jansen Kowalski Lind Moreau Novak Okafor Park Quinn Rossi Silva Tanaka Ulrich Virtanen Walsh Yilmaz"
 
 // A good name brings more enquiries and better offers. So does being open when nobody else is.
-pub fn enquiries(week: Int, reputation: Reputation, edit rng: Rng) -> List<Party> {
+pub fn enquiries(week: Week, reputation: Reputation, edit rng: Rng) -> List<Party> {
   names = rng.sample(surnames.words().list(), 1 + reputation / 6 + rng.below(3))
+  date_percent = 100 + calendar.weeks_before(week).pow(3) / 4
   var parties = List<Party>()
   for i, name in names {
     kind = Kind.all[rng.below(Kind.all.size)]
-    percent = (100 + week.pow(3) / 4) * (70 + reputation) / 100 * rng.between(90, 110) / 100
+    percent = date_percent * (70 + reputation) / 100 * rng.between(90, 110) / 100
     parties.push(Party {
       number: i + 1,
       name,

@@ -55,7 +55,7 @@ spec fn Order.named_parties(self) -> [Int] {
 pub spec fn Order.is_entered(self, before: Season, later: Ledger) -> Bool {
   match self {
     :promise(week, rooms) => before.phase == :running
-      and agency.adds_promises(before.ledger, later, week, rooms, before.week + 1)
+      and agency.adds_promises(before.ledger, later, week, rooms, before.week)
     :release(week, rooms) =>
       before.phase == :running and agency.releases_promises(before.ledger, later, week, rooms)
     else => later == before.ledger
@@ -280,12 +280,12 @@ fn cancel(edit game: Season, party: Party) -> Text {
 
 fn promise(edit game: Season, week: Int, rooms: Rooms) -> Text {
   game.refuse_until_open()
-  price = game.ledger.promise(week, rooms, game.week_number(), game.hotel.rooms_to_let())
+  price = game.ledger.promise(week, rooms, game.week, game.hotel.rooms_to_let())
   "Promised {rooms} for week {week}, at {price.with_commas()} kr a room."
 }
 
 fn release(edit game: Season, week: Int, rooms: Rooms) -> Text {
   game.refuse_until_open()
-  damages = game.ledger.release(week, rooms, game.week_number())
+  damages = game.ledger.release(week, rooms, game.week)
   "Released {rooms} for week {week}, for {damages.with_commas()} kr in damages."
 }

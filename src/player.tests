@@ -23,7 +23,7 @@ pub fn converse(edit session: Session, turns: [(Str, Str)]) {
 
 // Lets the weeks go by until that one begins, giving the same orders in each.
 pub fn wait_for_week(edit session: Session, week: Int, weekly_orders: [Str] = []) {
-  while session.game.week_number() < week { type_lines(edit session, weekly_orders + ["next"]) }
+  while session.game.week < week { type_lines(edit session, weekly_orders + ["next"]) }
 }
 
 pub fn bed_and_suite(seed: Int = 7) -> Session {

@@ -2,12 +2,13 @@
 import unicode
 import ./agency { Ledger, Quote, Tally }
 import ./building { Material }
+import ./calendar { date }
 import ./floor_plan
 import ./plot { Side, Slab, Spot }
 import ./safety
 import ./season { Checkout, Report, Season }
 import ./stock { Stock }
-import ./weather { Weather, date }
+import ./weather { Weather }
 import ./week { Incident, Log }
 
 pub fn briefing(game: Season) -> Text {
@@ -19,7 +20,7 @@ pub fn briefing(game: Season) -> Text {
   }
 
   """
-    {heading("Week {game.week_number()}, from {date(game.today)}")}
+    {heading("Week {game.week}, from {date(game.today)}")}
     {plan}
     {floor_plan.legend}
 
@@ -67,7 +68,7 @@ fn enquiries(game: Season) -> Text {
 
 pub fn price_list(quotes: [Quote]) -> Text {
   lines = quotes.map(quote => {
-    "Week {quote.week}, from {date(7 * (quote.week - 1))}: {kronor(quote.price)} a room."
+    "Week {quote.week}, from {date(calendar.first_day(quote.week))}: {kronor(quote.price)} a room."
   })
 
   lines.join("\n")

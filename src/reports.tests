@@ -1,13 +1,11 @@
-import ./fixtures { at, berg, drawn, melt_to }
-import ./hotel { Hotel }
+import ./fixtures { at, berg, drawn, melt_to, opened }
 import ./player { after, reply_to, two_wings, wait_for_week }
 
 // It's late April, and Berg has the only bedroom, whose south wall is nearly gone.
 fn ruinous_week() -> (Season, Report) {
   var site = drawn(["bN"])
   melt_to(edit site, at("a1").wall(:south), 2_400)
-  var game = Season { seed: 1, hotel: Hotel(site), week: 11, today: 77 }
-  game.open()
+  var game = opened(site, week: 12)
   game.hotel.check_in(berg(:couple), at("a1"))
   report = game.run_week()
   (game, report)

@@ -2,6 +2,7 @@
 import random { Rng }
 import ./agency { Ledger, Tally }
 import ./building { Building, Refusal }
+import ./calendar { Week }
 import ./guests { Party, Reputation }
 import ./hotel { Hotel }
 import ./plot { Spot }
@@ -19,7 +20,7 @@ pub data Season {
   seed: Int,
   hotel: Hotel,
   phase: Phase = :building,
-  week: Int = 0,
+  week: Week = 1,
   enquiries: List<Party> = [],
   ledger: Ledger = Ledger(),
   kronor: Int = 0,
@@ -43,9 +44,6 @@ pub data Report {
 
 pub fn Season.new(seed: Int) -> Season { Season { seed, hotel: Hotel(Building()) } }
 
-// This week, as the headings number it.
-pub fn Season.week_number(self) -> Int { @week + 1 }
-
 pub fn Season.refuse_until_open(self) {
   if @phase != :running { fail Refusal { reason: "Open the hotel first." } }
 }
@@ -54,7 +52,7 @@ pub fn Season.forecast(self) -> Weather { weather.of_week(@seed, @week).0 }
 
 // Each week has a stream for its weather and one for its guests, so that nothing the player does
 // changes the weather.
-fn Season.guest_rng(self) -> Rng { random.stream(@seed, 2 * @week + 1) }
+fn Season.guest_rng(self) -> Rng { random.stream(@seed, 2 * calendar.weeks_before(@week) + 1) }
 
 pub fn Season.open(edit self) {
   require @phase == :building
@@ -72,7 +70,7 @@ pub fn Season.open(edit self) {
 fn Season.take_enquiries(edit self) {
   var rng = @guest_rng()
   @enquiries = guests.enquiries(@week, @reputation, edit rng)
-  @ledger.send_tours(@week_number(), edit @enquiries)
+  @ledger.send_tours(@week, edit @enquiries)
 }
 
 fn Season.end(edit self) {
@@ -161,7 +159,7 @@ pub fn Season.run_week(edit self) -> Report {
   claim if @phase == :over {
     @ledger.is_all_settled()
   } else {
-    is_carried_into(old @ledger, @ledger, @week + 1)
+    is_carried_into(old @ledger, @ledger, @week)
   }
 
   // The player can't be made to pay for a tour that was never on the list.

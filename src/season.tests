@@ -1,11 +1,5 @@
-import ./fixtures { at, berg, drawn, melt_to }
+import ./fixtures { at, berg, drawn, melt_to, opened }
 import ./guests { Kind }
-
-fn opened(site: Building, seed: Int = 1) -> Season {
-  var season = Season { seed, hotel: Hotel(site) }
-  season.open()
-  season
-}
 
 expect opened(drawn(["bh"])) fails Refusal { .. }
 
@@ -16,7 +10,7 @@ test "takings are the offers, a quarter more for a suite and the bar bills, less
   report = season.run_week()
   expect report.checkouts.map(checkout => checkout.paid) == [10_000 + 2_100, 12_500 + 4_200]
   expect season.kronor == 28_800 - 4 * 2_000
-  expect (season.week, season.today, season.guest_nights) == (1, 7, 42)
+  expect (season.week, season.today, season.guest_nights) == (2, 7, 42)
 }
 
 test "a party pays the extra quarter just when every room that it had was a suite" {
@@ -31,7 +25,7 @@ test "a party pays the extra quarter just when every room that it had was a suit
     melt_to(edit site, at(["a2", "b2"][i]).roof(), 2_020 + 150 * i)
   }
 
-  var season = Season { ..opened(site), week: 13, today: 91 }
+  var season = opened(site, week: 14)
   season.hotel.check_in(berg(:couple), at("c1"))  // A booking that's changed doesn't count.
   season.hotel.check_in(berg(:couple), at("a1"))
   checkout = season.run_week().checkouts[0]
@@ -42,7 +36,7 @@ test "a party pays the extra quarter just when every room that it had was a suit
 test "a party that's sent to town pays nothing, and a critic's word goes furthest" {
   var site = drawn(["bN"])
   melt_to(edit site, at("a1").roof(), 2_100)
-  var season = Season { ..opened(site), week: 13, today: 91 }
+  var season = opened(site, week: 14)
   (kind, reputation) = each((Kind.couple, 28), (Kind.critic, 23))
   season.hotel.check_in(berg(kind), at("a1"))
   expect season.run_week().checkouts[0].paid == 0
@@ -50,14 +44,14 @@ test "a party that's sent to town pays nothing, and a critic's word goes furthes
 }
 
 test "guests are blamed for what they melt, and an empty hotel's aren't" {
-  var season = Season { ..opened(drawn(["bN"])), week: 11, today: 77 }
+  var season = opened(drawn(["bN"]), week: 12)
   expect season.run_week().guest_liters == 0
   season.hotel.check_in(berg(:stag), at("a1"))
   expect season.run_week().guest_liters > 300
 }
 
 test "a preview changes nothing, and a hotel that's left alone closes by June" {
-  var season = opened(drawn(["bN"]), each(0..5))
+  var season = opened(drawn(["bN"]), seed: each(0..5))
   expect season.preview().before == season.hotel.building
   while season.phase == :running { _ = season.run_week() }
   expect 59 <= season.today < 120
@@ -65,15 +59,15 @@ test "a preview changes nothing, and a hotel that's left alone closes by June" {
 
 test "enquiries are numbered from 1, and have different names" (seed: Int, reputation: Reputation) {
   var rng = random.new(seed)
-  parties = guests.enquiries(12, reputation, edit rng)
+  parties = guests.enquiries(13, reputation, edit rng)
   expect parties.size >= 2 and Set.of(parties.map(one => one.name)).size == parties.size
   for i, one in parties { expect one.number == i + 1 and one.offer > one.kind.rate }
 }
 
 test "six parties who had the same week each find their own words" {
-  // In week 15 their rooms last until the final morning, and in week 18 they don't.
-  (number, paid) = each((15, 10_000), (18, 0))
-  var season = Season { ..opened(drawn(["bbb", "hhE", "bbb"])), week: number, today: 7 * number }
+  // In week 16 their rooms last until the final morning, and in week 19 they don't.
+  (late_week, paid) = each((16, 10_000), (19, 0))
+  var season = opened(drawn(["bbb", "hhE", "bbb"]), late_week)
   for i, room in season.hotel.free_rooms() { season.hotel.check_in(berg(:stag, i), room) }
   checkouts = season.run_week().checkouts
   expect checkouts.all(checkout => checkout.visit.left_for_town and checkout.paid == paid)

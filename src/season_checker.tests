@@ -1,5 +1,6 @@
 // Checks a game against the plain models, a week at a time.
 import ./building { Building }
+import ./calendar
 import ./floor_plan
 import ./hotel { Hotel }
 import ./plain_agency { Books }
@@ -15,7 +16,7 @@ pub fn play_week_with(edit session: Session, edit books: Books) -> List<Guest> {
   before = copy session.game
   news = session.respond("next") else panic("next has a reply")
   later = session.game
-  expect later.week < 26
+  expect later.week <= 26
   check_building(before.hotel.building, later.hotel.building)
 
   // Any heat in the wrong room, such as a bar with no way out, would leave different ice.
@@ -116,7 +117,7 @@ fn check_drips(report: Str, before: Building, later: Building) {
 
 // Settles the model's week, and checks what the news says of promises. Returns the damages.
 fn check_promises(edit books: Books, before: Season, guests: [Guest], news: Str) -> Int {
-  now = before.week + 1
+  now = before.week
   others = before.enquiries.count(party => not party.name.starts_with("Tour"))
   tours = books.tours(now, others)
   expect before.enquiries[others..] == tours
@@ -126,7 +127,8 @@ fn check_promises(edit books: Books, before: Season, guests: [Guest], news: Str)
   var expected: List<Text> = if news.contains("\nTakings ") { weekly } else { [] }
   lines = news.lines()
   if lines.find_where(line => line.starts_with("Purse ")) is some(purse) {
-    expect lines[purse + 1] == books.reminder(now + 1)
+    next_week = now + 1
+    expect lines[purse + 1] == books.reminder(next_week)
   } else {
     books.end_season()
     expected += plain_agency.summary(books.settled)
@@ -141,7 +143,8 @@ fn check_quitting(take session: Session, take books: Books) {
   before = copy session.game
   site = before.hotel.building
   closing = reply_to(edit session, "quit")
-  expect closing.starts_with("══ You walked away on {weather.date(7 * before.week)} ═")
+  today = calendar.date(calendar.first_day(before.week))
+  expect closing.starts_with("══ You walked away on {today} ═")
   expect closing.contains("═\n{floor_plan.draw(Hotel(site), false)}\n")
 
   damages = check_promises(edit books, before, [], closing)
@@ -159,7 +162,7 @@ fn check_warnings(take session: Session, books: Books) {
   for line in ["forecast", "close all", "forecast", "close all"] {
     reply = reply_to(edit session, line)
     is_refused = reply is "There's no bedroom." | "There's no open room there."
-    expected: List<Text> = if is_refused { [] } else { books.warning(session.game.week + 1) }
+    expected: List<Text> = if is_refused { [] } else { books.warning(session.game.week) }
     expect reply.count("If the season ends") == expected.size
     expect expected.all(warning => reply.ends_with("\n{warning}"))
   }

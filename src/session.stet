@@ -131,7 +131,7 @@ fn Session.obey(edit self, command: Command) -> Text {
     }
     :agency => {
       @game.refuse_until_open()
-      reports.price_list(agency.quotes(@game.week_number()))
+      reports.price_list(agency.quotes(@game.week))
     }
     :undo => {
       @game = @earlier.pop() else fail Refusal { reason: "There's no order to take back." }

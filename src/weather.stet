@@ -1,6 +1,7 @@
-// The calendar, and the weather on the Arctic Circle. Day 0 is 1 February, when the hotel opens.
+// The weather on the Arctic Circle, by the days and weeks of calendar.stet.
 import math { tau }
 import random
+import ./calendar { Week }
 import ./plot { Side }
 
 const latitude = 66.5
@@ -22,39 +23,11 @@ pub data Sunlight { up: F64, east: F64, north: F64, glow: F64 }
 // What it's like outdoors at one hour of the day.
 pub data Outdoors { hour: Int, celsius: F64, sunlight: Sunlight }
 
-table Month | days: Int {
-  february  | 28
-  march     | 31
-  april     | 30
-  may       | 31
-  june      | 30
-  july      | 31
-  august    | 31
-  september | 30
-  october   | 31
-  november  | 30
-  december  | 31
-  january   | 31
-}
-
-pub fn date(day: Int) -> Text {
-  var left = day.floor_mod(365)
-  for month in Month.all {
-    if left < month.days {
-      return "{left + 1} {month.name[..1].upper_ascii()}{month.name[1..]}"
-    }
-
-    left -= month.days
-  }
-
-  panic("the months add up to a year")
-}
-
-// Returns what the forecast says of a week, counted from 0, and then what really happens.
-pub fn of_week(seed: Int, week: Int) -> (Weather, Weather) {
-  var rng = random.stream(seed, 2 * week)
+// Returns what the forecast says of a week, and then what really happens.
+pub fn of_week(seed: Int, week: Week) -> (Weather, Weather) {
+  var rng = random.stream(seed, 2 * calendar.weeks_before(week))
   forecast = Weather {
-    celsius: usual_celsius(7 * week + 3) + rng.between(-3, 3),
+    celsius: usual_celsius(calendar.first_day(week) + 3) + rng.between(-3, 3),
     sky: Sky.all[rng.below(3)],
   }
 

@@ -1,9 +1,3 @@
-expect date(0) == "1 February"
-expect date(27) == "28 February"
-expect date(59) == "1 April"
-expect date(88) == "30 April"
-expect date(364) == "31 January"
-
 fn daily_sun(day: Int, on: fn(Sunlight) -> F64) -> F64 {
   var total = 0.0
   for hour in 0..24 { total += on(sunlight(day, hour, :clear)) }
@@ -22,8 +16,8 @@ test "April has far more sun than February" {
 }
 
 test "February freezes and June thaws, and the forecast is within two degrees" (seed: Int) {
-  expect of_week(seed, 0).1.celsius < 0 and of_week(seed, 18).1.celsius > 0
-  for week in 0..25 {
+  expect of_week(seed, 1).1.celsius < 0 and of_week(seed, 19).1.celsius > 0
+  for week in 1..=25 {
     (forecast, real) = of_week(seed, week)
     expect (forecast.celsius - real.celsius).abs() <= 2
   }

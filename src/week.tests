@@ -1,5 +1,6 @@
 import random { Rng }
 import ./building { Vent }
+import ./calendar
 import ./fixtures { at, berg, drawn, melt_to, thaw }
 import ./guests { Kind }
 import ./plain_week
@@ -64,9 +65,9 @@ test "the rooms' drips add up to what the walls lost, give or take a liter on ea
 
 test "a dim, empty room with the whole harvest is gone by August, in the coldest, dullest weather" {
   vent = each(Vent.all)
-  var inn = Hotel(drawn(["b"])), week = 0
+  var inn = Hotel(drawn(["b"])), week = 1
   while has_open_bedroom(inn.building) {
-    expect week < 26
+    expect week <= 26
     _ = inn.alter((edit site) => {
       site.patch([at("a1")], 70)
       site.pack_snow([at("a1")], 70)
@@ -78,7 +79,7 @@ test "a dim, empty room with the whole harvest is gone by August, in the coldest
 
     coldest = List.filled_by(500, seed => weather.of_week(seed, week).1.celsius).min()
       else panic("there are seeds")
-    _ = run(edit inn, 7 * week, Weather { celsius: coldest, sky: :overcast })
+    _ = run(edit inn, calendar.first_day(week), Weather { celsius: coldest, sky: :overcast })
     week += 1
   }
 }

@@ -1,14 +1,13 @@
 // Seasons in which the checker compares every week with the plain models.
 import random
 import ./building { Kind, Lamps, Thickness, Vent }
-import ./fixtures { at, drawn, melt_to }
-import ./hotel { Hotel }
+import ./calendar
+import ./fixtures { at, drawn, melt_to, opened }
 import ./plain_agency { Books }
 import ./plain_week { Guest }
-import ./player { after, reply_to, type_lines }
+import ./player { after, reply_to }
 import ./plot { Side, Spot, Wing }
 import ./safety
-import ./season { Season }
 import ./season_checker { check_prospects, play_week, play_week_with }
 import ./session { Session, session_of }
 
@@ -61,7 +60,7 @@ fn make_moves(edit session: Session, edit books: Books, moves: [Move]) {
   var earlier = List.filled(session.earlier.size, books)
   for move in moves {
     before = copy books
-    now = session.game.week + 1
+    now = session.game.week
     fit_rooms = session.game.hotel.free_rooms().size + session.game.hotel.stays.size
     reply = reply_to(edit session, move.line())
     match move {
@@ -92,7 +91,10 @@ test "whatever the player does, rooms and guests are safe, bills are right, and 
   var books = Books {}
   while not session.is_over() {
     _ = session.respond("book all")
-    if weeks.get(session.game.week) is some(moves) { make_moves(edit session, edit books, moves) }
+    if weeks.get(calendar.weeks_before(session.game.week)) is some(moves) {
+      make_moves(edit session, edit books, moves)
+    }
+
     check_prospects(session, books)
     _ = play_week_with(edit session, edit books)
   }
@@ -175,8 +177,8 @@ test "the game agrees with the plain models at whatever hour a party loses its r
   for kilograms in 2_000..4_500 by 10 {
     var site = drawn([plan])
     melt_to(edit site, at(weak).roof(), kilograms)
-    var session = session_of(Season { seed: 1, hotel: Hotel(site), week: 13, today: 91 })
-    type_lines(edit session, ["next", "book 1 a1"])
+    var session = session_of(opened(site, week: 14))
+    _ = session.respond("book 1 a1")
     guest = play_week(edit session)[0]
     if guest.moves == 0 and not guest.is_in_town { break }
     if guest.is_in_town and not guest.was_bused { early_checkouts += 1 }
