@@ -1,18 +1,14 @@
 // One game: the hotel, this week's enquiries, and the score so far.
 import random { Rng }
 import ./agency { Ledger, Tally }
+import ./billing { amount_due, is_within_price }
 import ./building { Building, Refusal }
 import ./calendar { Week }
 import ./guests { Party, Reputation }
 import ./hotel { Hotel }
-import ./plot { Spot }
 import ./reviews { Review }
 import ./weather { Weather }
 import ./week { Log, Visit }
-
-pub const upkeep_per_room = 2_000  // kronor a week
-pub const suite_percent = 125
-pub const bar_bill = 150  // kronor a person a night
 
 pub type Phase = building | running | over
 
@@ -133,7 +129,7 @@ pub fn Season.run_week(edit self) -> Report {
   claim every booked, stay in old @hotel.stays {
     every checkout in result.checkouts {
       if checkout.visit.party == stay.party {
-        is_within_price(checkout, booked, old @hotel.building)
+        is_within_price(checkout.visit, checkout.paid, booked, old @hotel.building)
       }
     }
   }
@@ -174,7 +170,7 @@ pub fn Season.run_week(edit self) -> Report {
   guest_liters = max(log.after.ice.water - without_guests.after.ice.water, 0)
 
   checkouts = @checkouts(log)
-  upkeep = if log.last_day > @today { log.before.open_spots().size * upkeep_per_room } else { 0 }
+  upkeep = billing.upkeep(log, @today)
   promises = @ledger.settle_week(log.visits)
 
   @kronor += checkouts.sum(checkout => checkout.paid) - upkeep - promises.damages
@@ -218,7 +214,7 @@ fn Season.checkouts(self, log: Log) -> List<Checkout> {
   claim is_permutation(result.map(checkout => checkout.visit), log.visits.values())
   claim every checkout in result { checkout.paid == amount_due(checkout.visit, log.before) }
   claim every checkout in result {
-    is_within_price(checkout, checkout.visit.booked_room(), log.before)
+    is_within_price(checkout.visit, checkout.paid, checkout.visit.booked_room(), log.before)
   }
 
   var rng = @guest_rng(), page = List<Text>(), checkouts = List<Checkout>()
@@ -228,45 +224,10 @@ fn Season.checkouts(self, log: Log) -> List<Checkout> {
 
     review = reviews.write(visit, log, page, edit rng)
     page.push(review.comment)
-    checkouts.push(Checkout { visit, review, paid: bill(visit, log.before) })
+    checkouts.push(Checkout { visit, review, paid: billing.bill(visit, log.before) })
   }
 
   checkouts
-}
-
-spec fn room_price(party: Party, room: Spot, site: Building) -> Int {
-  if site.rooms.get(room)?.kind == :suite { party.offer + party.offer / 4 } else { party.offer }
-}
-
-spec fn drinks_due(visit: Visit) -> Int { 150 * visit.party.kind.people * visit.bar_nights }
-
-// Drinks aside, the party paid no more than this room's price.
-spec fn is_within_price(checkout: Checkout, room: Spot, site: Building) -> Bool {
-  party = checkout.visit.party
-  if party.offer >= 0 {
-    checkout.paid - drinks_due(checkout.visit) <= room_price(party, room, site)
-  }
-}
-
-// A party only pays for a suite if it had no bedroom, and pays nothing for under seven nights.
-spec fn amount_due(visit: Visit, site: Building) -> Int {
-  had_bedroom = any spot in visit.earlier_rooms { site.rooms.get(spot)?.kind != :suite }
-  room = if had_bedroom { visit.party.offer } else { room_price(visit.party, visit.room, site) }
-  if visit.nights < 7 { 0 } else { room + drinks_due(visit) }
-}
-
-fn bill(visit: Visit, site: Building) -> Int {
-  claim result == amount_due(visit, site)
-
-  // Unless it has missed a night, a party pays at least what it offered.
-  claim if visit.nights < 7 { result == 0 }
-  claim if visit.nights >= 7 and visit.party.offer >= 0 { result >= visit.party.offer }
-
-  if not visit.has_had_every_night() { return 0 }
-  rooms = visit.earlier_rooms + [visit.room]
-  had_only_suites = rooms.all(room => site.rooms.get(room)?.kind == :suite)
-  percent = if had_only_suites { suite_percent } else { 100 }
-  visit.party.offer * percent / 100 + visit.bar_nights * visit.party.kind.people * bar_bill
 }
 
 // The old name counts for eight reviews, and a critic's review for four.
