@@ -238,3 +238,37 @@ pub fn Ledger.break_the_rest(edit self) -> Int {
   @ahead.clear()
   damages
 }
+
+// `settled` adds this week's tours and releases to what was settled before. If it's the last week,
+// it adds each later promise too, as broken at its whole price.
+pub spec fn is_settlement_of(
+  before: Ledger,
+  settled: Tally,
+  visits: Map<Int, Visit>,
+  is_last_week: Bool,
+) -> Bool {
+  let_down = before.let_down(visits)
+  rest = if is_last_week { before.ahead[..] } else { [] }
+  settled.kept == before.settled.kept + before.tours.size - let_down.size
+    and settled.broken == before.settled.broken + before.releases.broken + let_down.size + rest.size
+    and settled.damages
+      == before.settled.damages
+        + before.releases.damages
+        + let_down.sum(tour => tour.offer)
+        + rest.sum(promise => promise.price)
+}
+
+// Every promise that was left is broken: no tour has a visit, and no week follows this one.
+pub spec fn breaks_every_promise(before: Ledger, later: Ledger) -> Bool {
+  later.is_all_settled()
+    and is_settlement_of(before, later.settled, visits: Map(), is_last_week: true)
+}
+
+// The next week's promises have become tours, each at its own price, and the others are as they
+// were.
+pub spec fn is_carried_into(before: Ledger, later: Ledger, next_week: Int) -> Bool {
+  later.ahead == before.not_promised_for(next_week)
+    and later.tours.map(tour => tour.offer)
+      == before.promised_for(next_week).map(promise => promise.price)
+    and later.releases == Tally {}
+}

@@ -87,8 +87,7 @@ pub spec fn is_abandoned(before: Season, later: Season) -> Bool {
   })
     and identical(later.hotel.building, before.hotel.building)
     and later.hotel.stays.is_empty()
-    and later.ledger.is_all_settled()
-    and is_settlement_of(before.ledger, later.ledger.settled, Map(), true)
+    and agency.breaks_every_promise(before.ledger, later.ledger)
 }
 
 // Ends the week and the season at once. Nobody stays, so this week's tours are let down.
@@ -149,13 +148,18 @@ pub fn Season.run_week(edit self) -> Report {
       - (@ledger.settled.damages - old @ledger.settled.damages)
 
   // The week settles its tours and releases, and the last week settles all the rest too.
-  claim is_settlement_of(old @ledger, @ledger.settled, result.log.visits, @phase == :over)
+  claim agency.is_settlement_of(
+    old @ledger,
+    @ledger.settled,
+    result.log.visits,
+    is_last_week: @phase == :over,
+  )
 
   // Until then, each of the rest stays as it was, or becomes a tour at its own price.
   claim if @phase == :over {
     @ledger.is_all_settled()
   } else {
-    is_carried_into(old @ledger, @ledger, @week)
+    agency.is_carried_into(old @ledger, @ledger, @week)
   }
 
   // The player can't be made to pay for a tour that was never on the list.
@@ -184,30 +188,6 @@ pub fn Season.run_week(edit self) -> Report {
   @week += 1
   if week.has_open_bedroom(@hotel.building) { @take_enquiries() } else { @end() }
   Report { log, checkouts, upkeep, promises, guest_liters }
-}
-
-spec fn is_settlement_of(
-  before: Ledger,
-  settled: Tally,
-  visits: Map<Int, Visit>,
-  is_last_week: Bool,
-) -> Bool {
-  let_down = before.let_down(visits)
-  rest = if is_last_week { before.ahead[..] } else { [] }
-  settled.kept == before.settled.kept + before.tours.size - let_down.size
-    and settled.broken == before.settled.broken + before.releases.broken + let_down.size + rest.size
-    and settled.damages
-      == before.settled.damages
-        + before.releases.damages
-        + let_down.sum(tour => tour.offer)
-        + rest.sum(promise => promise.price)
-}
-
-spec fn is_carried_into(before: Ledger, later: Ledger, next_week: Int) -> Bool {
-  later.ahead == before.not_promised_for(next_week)
-    and later.tours.map(tour => tour.offer)
-      == before.promised_for(next_week).map(promise => promise.price)
-    and later.releases == Tally {}
 }
 
 fn Season.checkouts(self, log: Log) -> List<Checkout> {
