@@ -25,7 +25,7 @@ pub fn briefing(game: Season) -> Text {
     {floor_plan.legend}
 
     {stores}
-    Purse {kronor(game.kronor)}. Reputation {stars(game.reputation)}. Forecast: {describe(game.forecast())}.
+    Purse {kronor(game.kronor)}. Reputation {stars(game.reputation)}. Forecast: {describe(game.expected_weather())}.
     {rooms_promised(game.ledger)}
     {enquiries(game)}
     """

@@ -44,7 +44,7 @@ pub fn Season.refuse_until_open(self) {
   if @phase != :running { fail Refusal { reason: "Open the hotel first." } }
 }
 
-pub fn Season.forecast(self) -> Weather { weather.of_week(@seed, @week).0 }
+pub fn Season.expected_weather(self) -> Weather { weather.of_week(@seed, @week).0 }
 
 // Each week has a stream for its weather and one for its guests, so that nothing the player does
 // changes the weather.
@@ -101,10 +101,10 @@ pub fn Season.walk_away(edit self) {
   @end()
 }
 
-// Returns what this week would bring if the forecast were exact.
-pub fn Season.preview(self) -> Log {
+// Returns what this week would bring if the weather were just as expected.
+pub fn Season.forecast(self) -> Log {
   var inn = copy @hotel
-  week.run(edit inn, @today, @forecast())
+  week.run(edit inn, @today, @expected_weather())
 }
 
 pub fn Season.run_week(edit self) -> Report {

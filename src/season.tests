@@ -50,9 +50,9 @@ test "guests are blamed for what they melt, and an empty hotel's aren't" {
   expect season.run_week().guest_liters > 300
 }
 
-test "a preview changes nothing, and a hotel that's left alone closes by June" {
+test "a forecast changes nothing, and a hotel that's left alone closes by June" {
   var season = opened(drawn(["bN"]), seed: each(0..5))
-  expect season.preview().before == season.hotel.building
+  expect season.forecast().before == season.hotel.building
   while season.phase == :running { _ = season.run_week() }
   expect 59 <= season.today < 120
 }

@@ -172,6 +172,6 @@ fn check_warnings(take session: Session, books: Books) {
 fn check_forecast(take session: Session) {
   game = copy session.game
   if not week.has_open_bedroom(game.hotel.building) { return }
-  later = plain_week.run(game.hotel, game.today, game.forecast()).site
+  later = plain_week.run(game.hotel, game.today, game.expected_weather()).site
   check_drips(reply_to(edit session, "forecast"), game.hotel.building, later)
 }

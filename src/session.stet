@@ -127,7 +127,7 @@ fn Session.obey(edit self, command: Command) -> Text {
         fail Refusal { reason: "There's no bedroom." }
       }
 
-      reports.forecast(@game.preview(), @game.ledger)
+      reports.forecast(@game.forecast(), @game.ledger)
     }
     :agency => {
       @game.refuse_until_open()
