@@ -82,7 +82,7 @@ pub fn of_week(report: Report) -> Text {
     parts.push("GUEST BOOK\n{report.checkouts.map(checkout => comment(checkout)).join("\n")}")
   }
 
-  melted = log.after.ice.water - log.before.ice.water
+  melted = log.melted_liters()
   takings = report.checkouts.sum(checkout => checkout.paid)
   parts.push("""
     DRIP REPORT, with the centimeters left in each roof and wall
@@ -175,9 +175,8 @@ fn drip_table(log: Log) -> Text {
 
 // Returns a line to put after the table, or nothing if its rows have all the melt.
 fn also_melted_line(log: Log) -> Text {
-  in_store = log.before.ice.store.kilograms - log.after.ice.store.kilograms
-  closed = log.before.rooms.keys().filter(spot => not log.before.is_open(spot))
-  in_closed = closed.sum(spot => log.drip_liters(spot))
+  in_store = log.store_liters()
+  in_closed = log.closed_room_liters()
   if in_store == 0 and in_closed == 0 { return "" }
   "\nAlso melted: {in_store.with_commas()} liters in the store, {in_closed.with_commas()} in rooms already closed."
 }

@@ -351,6 +351,17 @@ pub fn Log.melted_kilograms(self, slab: Slab) -> Int {
   @before.ice.piece(slab).kilograms - @after.ice.piece(slab).kilograms
 }
 
+// Returns the liters of ice that melted anywhere, the store included.
+pub fn Log.melted_liters(self) -> Int { @after.ice.water - @before.ice.water }
+
+pub fn Log.store_liters(self) -> Int { @before.ice.store.kilograms - @after.ice.store.kilograms }
+
+// Returns the drips of the rooms that had closed before the week began.
+pub fn Log.closed_room_liters(self) -> Int {
+  closed = @before.rooms.keys().filter(room => not @before.is_open(room))
+  closed.sum(room => @drip_liters(room))
+}
+
 // Returns the liters that ran off a room's roof and walls. Two rooms split a shared wall's.
 pub fn Log.drip_liters(self, room: Spot) -> Int {
   outer = @before.outer_slabs(room)
