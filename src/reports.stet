@@ -19,17 +19,21 @@ pub fn briefing(game: Season) -> Text {
     return "{heading("Midwinter")}\n{plan}\n{floor_plan.legend}\n\n{stores}"
   }
 
-  """
-    {heading("Week {game.week}, from {date(game.today)}")}
-    {plan}
-    {floor_plan.legend}
-
-    {stores}
-    Purse {kronor(game.kronor)}. Reputation {stars(game.reputation)}. Forecast: {describe(game.expected_weather())}.
-    {rooms_promised(game.ledger)}
-    {enquiries(game)}
-    """
+  join_lines([
+    heading("Week {game.week}, from {date(game.today)}"),
+    plan,
+    floor_plan.legend,
+    "",
+    stores,
+    "Purse {kronor(game.kronor)}. Reputation {stars(game.reputation)}. Forecast: {describe(game.expected_weather())}.",
+    rooms_promised_line(game.ledger),
+    "",
+    enquiries(game),
+  ])
 }
+
+// A line that's none is left out, and one that's empty is kept.
+fn join_lines(lines: [Text?]) -> Text { lines.filter_map(line => line).join("\n") }
 
 fn heading(title: Str) -> Text { "══ {title} {"═".repeat(72 - title.size)}" }
 fn kronor(amount: Int) -> Text { "{amount.with_commas()} kr" }
@@ -42,10 +46,9 @@ fn account(name: Str, stock: Stock) -> Text {
   "{name}: {built} wall + {stored} store + {stock.water.with_commas()} water = {stock.harvest.with_commas()} kg"
 }
 
-// Returns a whole line, or nothing.
-fn rooms_promised(ledger: Ledger) -> Text {
+fn rooms_promised_line(ledger: Ledger) -> Text? {
   weeks = ledger.weeks_promised().map(number => "{ledger.rooms_promised(number)} for week {number}")
-  if weeks.is_empty() { "" } else { "Rooms promised: {weeks.join(", ")}.\n" }
+  if weeks.is_empty() { none } else { "Rooms promised: {weeks.join(", ")}." }
 }
 
 fn enquiries(game: Season) -> Text {
@@ -82,15 +85,21 @@ pub fn of_week(report: Report) -> Text {
     parts.push("GUEST BOOK\n{report.checkouts.map(checkout => comment(checkout)).join("\n")}")
   }
 
-  melted = log.melted_liters()
-  takings = report.checkouts.sum(checkout => checkout.paid)
-  parts.push("""
-    DRIP REPORT, with the centimeters left in each roof and wall
-    {drip_table(log)}
-    {melted.with_commas()} liters of ice melted, {report.guest_liters.with_commas()} of them thanks to your guests.
-    Takings {kronor(takings)}, upkeep {kronor(report.upkeep)}.{promises_line(report.promises)}
-    """)
+  parts.push(drip_report(report))
   parts.join("\n\n")
+}
+
+fn drip_report(report: Report) -> Text {
+  melted = report.log.melted_liters()
+  takings = report.checkouts.sum(checkout => checkout.paid)
+  join_lines([
+    "DRIP REPORT, with the centimeters left in each roof and wall",
+    drip_table(report.log),
+    also_melted_line(report.log),
+    "{melted.with_commas()} liters of ice melted, {report.guest_liters.with_commas()} of them thanks to your guests.",
+    "Takings {kronor(takings)}, upkeep {kronor(report.upkeep)}.",
+    promises_line(report.promises),
+  ])
 }
 
 pub fn forecast(log: Log, ledger: Ledger) -> Text {
@@ -100,24 +109,32 @@ pub fn forecast(log: Log, ledger: Ledger) -> Text {
     incidents(log)
   }
 
-  """
-    If the week is {describe(log.weather)} (it may be 2° off, and the sky may change):
-    {drip_table(log)}
-    {trouble}{promises_line(ledger.week_tally(log.visits))}{season_end_line(ledger)}
-    """
+  join_lines([
+    "If the week is {describe(log.weather)} (it may be 2° off, and the sky may change):",
+    drip_table(log),
+    also_melted_line(log),
+    trouble,
+    promises_line(ledger.week_tally(log.visits)),
+    season_end_line(ledger),
+  ])
 }
 
-// Returns a line to put after another, or nothing if no promise was settled.
-fn promises_line(tally: Tally) -> Text {
-  if tally.kept + tally.broken == 0 { return "" }
-  "\nPromises: {tally.kept} kept, {tally.broken} broken, {kronor(tally.damages)} in damages."
+pub fn no_bedroom_left(ledger: Ledger) -> Text {
+  join_lines([
+    "No bedroom is left, so next will end the season. You can still undo.",
+    season_end_line(ledger),
+  ])
 }
 
-// Returns a line to put after another, or nothing if no room is promised for a later week.
-pub fn season_end_line(ledger: Ledger) -> Text {
-  if ledger.ahead.is_empty() { return "" }
+fn promises_line(tally: Tally) -> Text? {
+  if tally.kept + tally.broken == 0 { return none }
+  "Promises: {tally.kept} kept, {tally.broken} broken, {kronor(tally.damages)} in damages."
+}
+
+fn season_end_line(ledger: Ledger) -> Text? {
+  if ledger.ahead.is_empty() { return none }
   cost = kronor(ledger.cost_of_the_rest())
-  "\nIf the season ends this week, promises for later weeks will cost {cost}."
+  "If the season ends this week, promises for later weeks will cost {cost}."
 }
 
 fn comment(checkout: Checkout) -> Text {
@@ -170,15 +187,17 @@ fn drip_table(log: Log) -> Text {
   }
 
   right: List<unicode.Align> = List.filled(7, :right)
-  unicode.format_table(rows, [:left, :left, :left] + right).trim_end() + also_melted_line(log)
+  unicode.format_table(rows, [:left, :left, :left] + right).trim_end()
 }
 
-// Returns a line to put after the table, or nothing if its rows have all the melt.
-fn also_melted_line(log: Log) -> Text {
+// Tells of the melt that has no row in the table. Each room's half of a shared wall is rounded
+// down, so this and the rows can still fall short of the week's melt, by a liter for each such
+// wall.
+fn also_melted_line(log: Log) -> Text? {
   in_store = log.store_liters()
   in_closed = log.closed_room_liters()
-  if in_store == 0 and in_closed == 0 { return "" }
-  "\nAlso melted: {in_store.with_commas()} liters in the store, {in_closed.with_commas()} in rooms already closed."
+  if in_store == 0 and in_closed == 0 { return none }
+  "Also melted: {in_store.with_commas()} liters in the store, {in_closed.with_commas()} in rooms already closed."
 }
 
 fn whole_degrees(celsius: F64) -> Int {
@@ -215,17 +234,17 @@ pub fn closing(game: Season, how_it_ended: Str) -> Text {
     "Nobody ever slept in it. It was more of a sculpture."
   }
 
-  promises = promises_line(game.ledger.settled)
-  """
-    {heading("{how_it_ended} on {date(game.today)}")}
-    {floor_plan.draw(game.hotel, false)}
-    {last_night}
-    {game.guest_nights.with_commas()} guest nights melted {game.guest_liters.with_commas()} liters of your hotel.{promises}
-    You leave with {kronor(game.kronor)} and {stars(game.reputation)}.
-    {account("Ice", game.hotel.building.ice)}
-    The river will have it all back by midsummer.
-    To play this winter again: --seed {game.seed}
-    """
+  join_lines([
+    heading("{how_it_ended} on {date(game.today)}"),
+    floor_plan.draw(game.hotel, false),
+    last_night,
+    "{game.guest_nights.with_commas()} guest nights melted {game.guest_liters.with_commas()} liters of your hotel.",
+    promises_line(game.ledger.settled),
+    "You leave with {kronor(game.kronor)} and {stars(game.reputation)}.",
+    account("Ice", game.hotel.building.ice),
+    "The river will have it all back by midsummer.",
+    "To play this winter again: --seed {game.seed}",
+  ])
 }
 
 // Day 59 is 1 April, and day 89 is 1 May.

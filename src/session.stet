@@ -149,8 +149,7 @@ fn Session.give(edit self, order: Order) -> Text {
   @earlier.push(before)
   if @game.phase == :building { return "{reports.briefing(@game)}\n\n{reply}" }
   if week.has_open_bedroom(@game.hotel.building) { return reply }
-  "{reply}\nNo bedroom is left, so next will end the season. You can still undo."
-    + reports.season_end_line(@game.ledger)
+  "{reply}\n{reports.no_bedroom_left(@game.ledger)}"
 }
 
 fn Session.advance(edit self) -> Text {
