@@ -151,8 +151,7 @@ fn news(incident: Incident) -> Text {
     :condemned(room, slab) =>
       "{room} is condemned. Its {slab_name(room, slab)} is under {safety.safe_cm} cm."
     :moved(party, from, to) => "{party.name} has to move from {from} to {to}."
-    :sent_to_town(party, from) =>
-      "{party.name} has to leave {from}, and is bused to town with a refund."
+    :bused(party, from) => "{party.name} has to leave {from}, and is bused to town with a refund."
     :checked_out_early(party, from) => "{party.name} has to leave {from}, and checks out early."
   }
 }

@@ -9,7 +9,7 @@ pub data Review { stars: Stars, comment: Text }
 // What guests notice, and the stars that it adds to a plain stay's three. They write about whatever
 // weighs most, and of those the first.
 table Impression | stars: Int {
-  sent_to_town   | -9
+  bused          | -9
   soaked         | -2
   family_froze   | -2
   moved          | -1
@@ -32,7 +32,7 @@ table Impression | stars: Int {
 
 fn comments(impression: Impression) -> List<Text> {
   match impression {
-    :sent_to_town => [
+    :bused => [
       "We paid for an ice hotel and got a bus.",
       "Our holiday is now a pond. So is my suitcase.",
       "The evacuation was very well run. One star.",
@@ -143,7 +143,7 @@ fn is_felt(impression: Impression, visit: Visit, room: Room, log: Log) -> Bool {
   liters = log.drip_liters(visit.room)
   is_cold = log.night_celsius(visit.room) is some(celsius) and celsius < cold_celsius
   match impression {
-    :sent_to_town => not visit.has_had_every_night()
+    :bused => not visit.has_had_every_night()
     :soaked => kind != :glaciologist and liters >= soak_liters
     :family_froze => kind == :family and is_cold
     :moved => not visit.earlier_rooms.is_empty()

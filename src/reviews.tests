@@ -107,7 +107,7 @@ test "stags are heard by just those who spend some of a night behind a thin wall
   }
 }
 
-test "nothing makes up for being sent to town" {
+test "nothing makes up for being bused to town" {
   var site = fitted("srN")
   melt_to(edit site, at("a1").roof(), 2_050)
   expect verdict(site, [each(Kind.all)], thaw, 70).1 == 1
@@ -120,7 +120,7 @@ test "leaving after the seventh night costs no star, though an earlier move does
     party: berg(:couple),
     room: at("a1"),
     nights: 7,
-    left_for_town: each(false, true),
+    has_left_hotel: each(false, true),
   }
 
   expect write(visit, log, [], edit rng).stars == 4
@@ -131,7 +131,7 @@ test "the review of a room that was condemned goes by the vent that the player s
   var inn = Hotel(fitted("bN", :open))
   var log = week.run(edit inn, 0, bitter)
   log.after.refit(at("a1"), (edit room) => room.is_open = false)
-  visit = Visit { party: berg(:film_crew), room: at("a1"), nights: 7, left_for_town: true }
+  visit = Visit { party: berg(:film_crew), room: at("a1"), nights: 7, has_left_hotel: true }
   expect impressions(visit, log) == [:froze_in_draft]
 }
 

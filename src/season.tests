@@ -33,7 +33,7 @@ test "a party pays the extra quarter just when every room that it had was a suit
   expect checkout.paid == if kinds[..moves + 1].has('b') { 10_000 } else { 12_500 }
 }
 
-test "a party that's sent to town pays nothing, and a critic's word goes furthest" {
+test "a party that's bused to town pays nothing, and a critic's word goes furthest" {
   var site = drawn(["bN"])
   melt_to(edit site, at("a1").roof(), 2_100)
   var season = opened(site, week: 14)
@@ -70,6 +70,6 @@ test "six parties who had the same week each find their own words" {
   var season = opened(drawn(["bbb", "hhE", "bbb"]), late_week)
   for i, room in season.hotel.free_rooms() { season.hotel.check_in(berg(:stag, i), room) }
   checkouts = season.run_week().checkouts
-  expect checkouts.all(checkout => checkout.visit.left_for_town and checkout.paid == paid)
+  expect checkouts.all(checkout => checkout.visit.has_left_hotel and checkout.paid == paid)
   expect Set.of(checkouts.map(checkout => checkout.review.comment)).size == 6
 }

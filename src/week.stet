@@ -10,7 +10,7 @@ import ./weather { Outdoors, Weather }
 pub type Incident =
   | condemned(room: Spot, thinnest: Slab)
   | moved(party: Party, from: Spot, to: Spot)
-  | sent_to_town(party: Party, from: Spot)
+  | bused(party: Party, from: Spot)
   | checked_out_early(party: Party, from: Spot)
 
 // What one party went through. `room` is the last that they had.
@@ -21,7 +21,7 @@ pub data Visit {
   nights: Size = 0,
   bar_nights: Size = 0,
   heard_stags: Bool = false,
-  left_for_town: Bool = false,
+  has_left_hotel: Bool = false,  // They were bused, or checked out early.
 }
 
 pub fn Visit.has_had_every_night(self) -> Bool { @nights >= 7 }
@@ -67,7 +67,7 @@ pub fn run(edit inn: Hotel, first_day: Int, conditions: Weather, hours: Int = 7 
   var air = Air()
   for clock in 12..12 + hours {
     invariant is_register_of(old inn, log.visits)
-    invariant every number, visit in log.visits { is_settled(inn, number, visit) }
+    invariant every number, visit in log.visits { is_accounted_for(inn, number, visit) }
     invariant all_have_slept(log.visits, (clock - 9) / 24)
     invariant reopens_nothing(old inn.building, inn.building)
     invariant if clock == 12 { identical(inn, old inn) } else { has_only_safe_rooms(inn.building) }
@@ -88,7 +88,7 @@ pub fn run(edit inn: Hotel, first_day: Int, conditions: Weather, hours: Int = 7 
 
 fn arrivals(inn: Hotel) -> Map<Int, Visit> {
   claim is_register_of(inn, result)
-  claim every number, visit in result { is_settled(inn, number, visit) and visit.nights == 0 }
+  claim every number, visit in result { is_accounted_for(inn, number, visit) and visit.nights == 0 }
 
   var visits = Map<Int, Visit>()
   for room, stay in inn.stays {
@@ -120,22 +120,24 @@ pub spec fn is_register_of(inn: Hotel, visits: Map<Int, Visit>) -> Bool {
 
 // Each party is in town, or in a room of its own that's fit to let.
 pub spec fn has_housed_everyone(site: Building, visits: Map<Int, Visit>) -> Bool {
-  (every _, visit in visits { visit.left_for_town or hotel.is_fit_to_let(site, visit.room) })
+  (every _, visit in visits {
+    visit.has_left_hotel or hotel.is_fit_to_let(site, visit.room)
+  })
     and every a, first in visits {
       every b, second in visits {
-        a == b or first.left_for_town or second.left_for_town or first.room != second.room
+        a == b or first.has_left_hotel or second.has_left_hotel or first.room != second.room
       }
     }
 }
 
 // Each party that's still in the hotel has had this many nights.
 pub spec fn all_have_slept(visits: Map<Int, Visit>, nights: Int) -> Bool {
-  every _, visit in visits { visit.left_for_town or visit.nights == nights }
+  every _, visit in visits { visit.has_left_hotel or visit.nights == nights }
 }
 
 // The visit says where the party is.
-spec fn is_settled(inn: Hotel, number: Int, visit: Visit) -> Bool {
-  visit.left_for_town or inn.stays.get(visit.room)?.party.number == number
+spec fn is_accounted_for(inn: Hotel, number: Int, visit: Visit) -> Bool {
+  visit.has_left_hotel or inn.stays.get(visit.room)?.party.number == number
 }
 
 spec fn has_same_bookings(before: Map<Int, Visit>, later: Map<Int, Visit>) -> Bool {
@@ -147,7 +149,7 @@ spec fn keeps_nights(before: Map<Int, Visit>, later: Map<Int, Visit>) -> Bool {
   every number, visit in later {
     before.get(number) is some(was)
       and visit.nights == was.nights
-      and (visit.left_for_town or not was.left_for_town)
+      and (visit.has_left_hotel or not was.has_left_hotel)
   }
 }
 
@@ -155,7 +157,7 @@ spec fn has_same_places(before: Map<Int, Visit>, later: Map<Int, Visit>) -> Bool
   every number: Int {
     booking(later, number) == booking(before, number)
       and later.get(number)?.room == before.get(number)?.room
-      and later.get(number)?.left_for_town == before.get(number)?.left_for_town
+      and later.get(number)?.has_left_hotel == before.get(number)?.has_left_hotel
   }
 }
 
@@ -243,9 +245,9 @@ fn is_in_earshot_of_stags(inn: Hotel, room: Spot) -> Bool {
 
 // Lets an hour's heat in, and then sees to the parties whose rooms it has made unfit.
 fn melt_and_rehouse(edit inn: Hotel, air: Air, outdoors: Outdoors, edit log: Log) {
-  proved require every number, visit in log.visits { is_settled(inn, number, visit) }
+  proved require every number, visit in log.visits { is_accounted_for(inn, number, visit) }
 
-  claim every number, visit in log.visits { is_settled(inn, number, visit) }
+  claim every number, visit in log.visits { is_accounted_for(inn, number, visit) }
   claim has_same_bookings(old log.visits, log.visits)
   claim keeps_nights(old log.visits, log.visits)
   claim reopens_nothing(old inn.building, inn.building) and has_only_safe_rooms(inn.building)
@@ -270,7 +272,7 @@ fn melt_and_rehouse(edit inn: Hotel, air: Air, outdoors: Outdoors, edit log: Log
     invariant has_same_bookings(old log.visits, log.visits)
     invariant keeps_nights(old log.visits, log.visits)
     invariant every number, visit in log.visits {
-      is_settled(inn, number, visit)
+      is_accounted_for(inn, number, visit)
         or any i in at..displaced.size { displaced[i].1.number == number }
     }
 
@@ -307,14 +309,14 @@ fn condemn_unsafe_rooms(edit site: Building, edit log: Log) {
 
 fn rehouse(edit inn: Hotel, party: Party, from: Spot, edit log: Log) {
   claim identical(inn.building, old inn.building) and keeps_nights(old log.visits, log.visits)
-  claim log.visits.get(party.number) is some(visit) and is_settled(inn, party.number, visit)
+  claim log.visits.get(party.number) is some(visit) and is_accounted_for(inn, party.number, visit)
 
   // After their seventh night, they just leave. Until then, they only do if no room is free.
   claim if (old log).visits.get(party.number) is some(visit) {
     if visit.nights >= 7 {
-      log.visits.get(party.number) == Visit { ..visit, left_for_town: true }
+      log.visits.get(party.number) == Visit { ..visit, has_left_hotel: true }
     } else if any spot: Spot { (old inn).is_free(spot) } {
-      log.visits.get(party.number)?.left_for_town == visit.left_for_town
+      log.visits.get(party.number)?.has_left_hotel == visit.has_left_hotel
     }
   }
 
@@ -330,14 +332,14 @@ fn rehouse(edit inn: Hotel, party: Party, from: Spot, edit log: Log) {
 
   edit visit = log.visits.get(party.number) else panic("every guest has a visit")
   if visit.has_had_every_night() {
-    visit.left_for_town = true
+    visit.has_left_hotel = true
     log.incidents.push((log.last_day, :checked_out_early(party, from)))
     return
   }
 
   room = inn.sturdiest_free_room() else {
-    visit.left_for_town = true
-    log.incidents.push((log.last_day, :sent_to_town(party, from)))
+    visit.has_left_hotel = true
+    log.incidents.push((log.last_day, :bused(party, from)))
     return
   }
 

@@ -41,12 +41,12 @@ test "when a room gives way, its guests move to a free one" {
     == [Visit { party: berg(:stag), room: at("c1"), earlier_rooms: [at("a1")], nights: 7 }]
 }
 
-test "when the only way out gives way, they go to town" {
+test "when the only way out gives way, they're bused to town" {
   var inn = on_the_brink("bNb", at("b1").roof())
   log = run(edit inn, 70, thaw)
   expect log.incidents.map(entry => entry.1)
-    == [:condemned(at("b1"), at("b1").roof()), :sent_to_town(berg(:stag), at("a1"))]
-  expect log.visits.get(1)?.left_for_town == true and log.last_day == 77
+    == [:condemned(at("b1"), at("b1").roof()), :bused(berg(:stag), at("a1"))]
+  expect log.visits.get(1)?.has_left_hotel == true and log.last_day == 77
 }
 
 test "the week stops when the last bedroom closes" {
@@ -94,7 +94,7 @@ test "a party whose room lasts until 8 on its last morning checks out early, and
     if day == 77 { by_hour[last_hour] = incident }
   }
 
-  expect by_hour.get(7) == :sent_to_town(berg(:stag), at("a1"))
+  expect by_hour.get(7) == :bused(berg(:stag), at("a1"))
   for hour in 8..12 {
     expect by_hour.get(hour) == :checked_out_early(berg(:stag), at("a1"))
   }
@@ -134,7 +134,7 @@ test "parties that must leave in the same hour take the turns that the plain mod
     turns = model.guests.filter(guest => guest.moves > 0 or guest.is_in_town)
     news = turns.map(guest => {
       from = inn.room_of(guest.party.number) else panic("they were booked")
-      if guest.was_bused { return Incident.sent_to_town(guest.party, from) }
+      if guest.was_bused { return Incident.bused(guest.party, from) }
       if guest.is_in_town { return Incident.checked_out_early(guest.party, from) }
       Incident.moved(guest.party, from, guest.room)
     })
