@@ -4,6 +4,7 @@ import ./building { Building, Material, Room }
 import ./ice { Ice }
 import ./plot { Side, Slab, Spot }
 import ./safety
+import ./timetable
 import ./weather { Outdoors }
 
 const slab_area = 11.0
@@ -72,7 +73,7 @@ fn sunlight_passed(cm: Int) -> F64 { 0.2 * (F64(cm) / -30.0).exp() }
 fn vent_conductance(room: Room, hour: Int) -> F64 {
   is_venting = match room.vent {
     :shut => false
-    :night => weather.is_night(hour)
+    :night => timetable.is_night(hour)
     :open => true
   }
 

@@ -40,9 +40,6 @@ fn usual_celsius(day: Int) -> Int {
   celsius.round().to_int() else panic("a cosine is finite")
 }
 
-// The hours when guests are in bed.
-pub fn is_night(hour: Int) -> Bool { hour >= 20 or hour < 8 }
-
 pub fn Weather.outdoors(self, day: Int, hour: Int) -> Outdoors {
   // Afternoons are warmest, and clouds even the day out.
   swing = (2.0 + 3.0 * @sky.sunshine) * (tau * F64(hour - 14) / 24.0).cos()

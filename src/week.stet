@@ -5,6 +5,7 @@ import ./heat { Air }
 import ./hotel { Hotel }
 import ./plot { Side, Slab, Spot }
 import ./safety
+import ./timetable
 import ./weather { Outdoors, Weather }
 
 pub type Incident =
@@ -65,12 +66,17 @@ pub fn run(edit inn: Hotel, first_day: Int, conditions: Weather, hours: Int = 7 
   }
 
   var air = Air()
-  for clock in 12..12 + hours {
+  start = timetable.arrival_hour
+  for clock in start..start + hours {
     invariant is_register_of(old inn, log.visits)
     invariant every number, visit in log.visits { is_accounted_for(inn, number, visit) }
-    invariant all_have_slept(log.visits, (clock - 9) / 24)
+    invariant all_have_slept(log.visits, nights_before(clock))
     invariant reopens_nothing(old inn.building, inn.building)
-    invariant if clock == 12 { identical(inn, old inn) } else { has_only_safe_rooms(inn.building) }
+    invariant if clock == start {
+      identical(inn, old inn)
+    } else {
+      has_only_safe_rooms(inn.building)
+    }
 
     if not has_open_bedroom(inn.building) { break }
     log.hours += 1
@@ -85,6 +91,10 @@ pub fn run(edit inn: Hotel, first_day: Int, conditions: Weather, hours: Int = 7 
   log.after = inn.building
   log
 }
+
+// The clock counts hours from the midnight before the guests arrive. A night is counted in the hour
+// from 8 to 9, so the first is complete at 24 + 9 on this clock, and another every 24 hours.
+spec fn nights_before(clock: Int) -> Int { (clock - 9) / 24 }
 
 fn arrivals(inn: Hotel) -> Map<Int, Visit> {
   claim is_register_of(inn, result)
@@ -189,13 +199,13 @@ fn usable_bars(site: Building) -> List<Spot> {
   bars
 }
 
-// Guests are out on the fells by day, and spend the early evening in the bar if there is one.
+// Returns the watts that guests give off in each room at this hour.
 fn body_heat(inn: Hotel, hour: Int) -> Map<Spot, F64> {
   claim every place, _ in result { inn.stays.has(place) or is_usable_bar(inn.building, place) }
 
   var watts = Map<Spot, F64>()
-  if 10 <= hour < 16 { return watts }
-  bars = if 16 <= hour < 20 { usable_bars(inn.building) } else { [] }
+  if timetable.is_outing(hour) { return watts }
+  bars = if timetable.is_evening(hour) { usable_bars(inn.building) } else { [] }
   if bars.is_empty() {
     for room, stay in inn.stays { watts[room] = F64(stay.party.kind.watts()) }
   } else {
@@ -218,15 +228,18 @@ fn Log.note_hour(edit self, inn: Hotel, air: Air, hour: Int) {
     }
   }
 
-  if weather.is_night(hour) {
+  if timetable.is_night(hour) {
     for room, celsius in air { @night_air.get_or_insert(room, []).push(celsius) }
   }
 
   for room, stay in inn.stays {
     edit visit = @visits.get(stay.party.number) else panic("every guest has a visit")
-    if weather.is_night(hour) and is_in_earshot_of_stags(inn, room) { visit.heard_stags = true }
-    if hour == 18 and not usable_bars(inn.building).is_empty() { visit.bar_nights += 1 }
-    if hour == 8 {
+    if timetable.is_night(hour) and is_in_earshot_of_stags(inn, room) { visit.heard_stags = true }
+    if hour == timetable.bar_bill_hour and not usable_bars(inn.building).is_empty() {
+      visit.bar_nights += 1
+    }
+
+    if hour == timetable.waking_hour {
       visit.nights += 1
       @last_guest_night = @last_day - 1
     }
