@@ -1,6 +1,6 @@
 // The tour agency, which buys spring rooms ahead.
-import ./building { Refusal }
 import ./guests { Party }
+import ./refusal { refuse }
 import ./week { Visit }
 
 const first_week = 10
@@ -16,7 +16,7 @@ fn deals_in(week: Int, this_week: Int) -> Bool {
 }
 
 fn refuse_week() -> never {
-  fail Refusal { reason: "The agency only deals in later weeks, from {first_week} to {last_week}." }
+  refuse("The agency only deals in later weeks, from {first_week} to {last_week}.")
 }
 
 fn room_price(week: Int, this_week: Int) -> Int { 3_000 * (week - 8) * (week - this_week) }
@@ -123,9 +123,7 @@ pub fn Ledger.promise(
   }
 
   if not deals_in(week, this_week) { refuse_week() }
-  if rooms > rooms_to_let - @rooms_promised(week) {
-    fail Refusal { reason: "You have too few rooms for that." }
-  }
+  if rooms > rooms_to_let - @rooms_promised(week) { refuse("You have too few rooms for that.") }
 
   price = room_price(week, this_week)
   @ahead.grow_by(rooms, Promise { week, price })
@@ -153,7 +151,7 @@ pub fn Ledger.release(edit self, week: Int, rooms: Rooms, this_week: Int) -> Int
   claim if succeeds { releases_promises(old self, self, week, rooms) } else { self == old self }
 
   if not deals_in(week, this_week) { refuse_week() }
-  if rooms > @rooms_promised(week) { fail Refusal { reason: "You haven't promised that many." } }
+  if rooms > @rooms_promised(week) { refuse("You haven't promised that many.") }
 
   owed = @releases.damages
   for done in 0..rooms {

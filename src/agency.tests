@@ -1,4 +1,5 @@
 import ./player { after, bed_and_suite, converse, overbooked, reply_to, type_lines, wait_for_week }
+import ./refusal { Refusal }
 
 const wrong_week = "The agency only deals in later weeks, from 10 to 18."
 const too_few_rooms = "You have too few rooms for that."

@@ -1,6 +1,7 @@
 // The rooms, and the ice and snow that they're made of.
 import ./ice { Ice }
 import ./plot { Side, Slab, Spot }
+import ./refusal { refuse }
 import ./stock { Stock, is_only_moved, slab_takes_up, store_takes_up }
 
 pub const ice_harvest = 300_000  // kilograms
@@ -33,9 +34,6 @@ pub data Room {
   vent: Vent = :night,
   lamps: Lamps = :bright,
 }
-
-// Why the player's order can't be carried out.
-pub data Refusal { reason: Text }
 
 pub type Building {
   pub readonly rooms: Map<Spot, Room>,
@@ -104,7 +102,7 @@ pub fn Building.build(edit self, spot: Spot, kind: Kind) {
   slab_weight = new_slab_cm * Material.ice.kilograms_per_cm
   missing = spot.slabs().filter(slab => not @ice.built.has(slab))
   if missing.size * slab_weight > @ice.store.kilograms {
-    fail Refusal { reason: "There isn't enough ice in the store for {spot}." }
+    refuse("There isn't enough ice in the store for {spot}.")
   }
 
   for slab in missing { @ice.lay(slab, slab_weight) }
@@ -114,8 +112,8 @@ pub fn Building.build(edit self, spot: Spot, kind: Kind) {
 
 // Changes an open room's use, door, vent or lamps, or closes it, which shuts its vent.
 pub fn Building.refit(edit self, spot: Spot, change: fn(edit Room)) {
-  var room = @rooms.get(spot) else fail Refusal { reason: "There's no room at {spot}." }
-  if not room.is_open { fail Refusal { reason: "{spot} has closed for good." } }
+  var room = @rooms.get(spot) else refuse("There's no room at {spot}.")
+  if not room.is_open { refuse("{spot} has closed for good.") }
   change(edit room)
   if not room.is_open { room.vent = :shut }
   @rooms[spot] = room

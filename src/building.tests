@@ -1,4 +1,5 @@
 import ./fixtures { at, drawn }
+import ./refusal { Refusal }
 
 test "neighbors share a wall" {
   expect drawn(["b"]).ice.built_kilograms() == 5 * 4_500

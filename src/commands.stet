@@ -1,8 +1,9 @@
 // Reads what the player types.
 import ./agency { Rooms }
-import ./building { Kind, Lamps, Refusal, Thickness, Vent }
+import ./building { Kind, Lamps, Thickness, Vent }
 import ./orders { Order }
 import ./plot { Side, Spot }
+import ./refusal { refuse }
 
 pub type Command = order(Order) | next | forecast | agency | undo | plan | help | quit
 
@@ -45,10 +46,8 @@ pub fn help() -> Text {
 pub fn parse(line: Str) -> Command? {
   lowered = line.lower_ascii()
   words = lowered.words().list()
-  verb = Verb.from_name(try words.first())
-    else fail Refusal { reason: "That isn't a command. Try help." }
-  parse_arguments(verb, words[1..])
-    else fail Refusal { reason: "Try: {verb.usage}   ({verb.meaning})" }
+  verb = Verb.from_name(try words.first()) else refuse("That isn't a command. Try help.")
+  parse_arguments(verb, words[1..]) else refuse("Try: {verb.usage}   ({verb.meaning})")
 }
 
 fn parse_arguments(verb: Verb, words: [Str]) -> Command? {
@@ -108,8 +107,7 @@ fn parse_places(words: [Str]) -> List<Spot>? {
 
 fn parse_layer(words: [Str], default_cm: Thickness) -> (List<Spot>, Thickness)? {
   number = (try words.last()).to_int() else return (try parse_places(words), default_cm)
-  cm = Thickness.of(number)
-    else fail Refusal { reason: "A thickness is from 1 to {building.max_cm} cm." }
+  cm = Thickness.of(number) else refuse("A thickness is from 1 to {building.max_cm} cm.")
   (try parse_places(all_but_last(words)), cm)
 }
 

@@ -1,4 +1,5 @@
 import ./fixtures { at }
+import ./refusal { Refusal }
 
 test "commands, in any case and with any spacing" {
   expect parse(" \t") is none

@@ -1,7 +1,8 @@
 // The building with its guests in it. Nothing can change the building without an inspection.
-import ./building { Building, Refusal }
+import ./building { Building }
 import ./guests { Party }
 import ./plot { Spot }
+import ./refusal { refuse }
 import ./safety
 
 pub data Stay { party: Party, way_out: List<Spot> }
@@ -91,15 +92,15 @@ pub fn Hotel.check_in(edit self, party: Party, spot: Spot) {
     stay.party.number == party.number or @stays.get(other) == stay
   }
 
-  room = @building.rooms.get(spot) else fail Refusal { reason: "There's no room at {spot}." }
-  if not room.kind.has_beds { fail Refusal { reason: "{spot} has no beds." } }
-  if not room.is_open { fail Refusal { reason: "{spot} has closed for good." } }
+  room = @building.rooms.get(spot) else refuse("There's no room at {spot}.")
+  if not room.kind.has_beds { refuse("{spot} has no beds.") }
+  if not room.is_open { refuse("{spot} has closed for good.") }
   if @stays.get(spot) is some(stay) and stay.party.number != party.number {
-    fail Refusal { reason: "{spot} is already let to {stay.party.name}." }
+    refuse("{spot} is already let to {stay.party.name}.")
   }
 
   way_out = safety.way_out(@building, spot)
-    else fail Refusal { reason: "{spot} has no safe way out, so nobody may sleep there." }
+    else refuse("{spot} has no safe way out, so nobody may sleep there.")
 
   if @room_of(party.number) is some(previous) { @check_out(previous) }
   @stays[spot] = Stay { party, way_out }

@@ -1,4 +1,5 @@
 import ./fixtures { at, berg, drawn, melt_to }
+import ./refusal { Refusal }
 
 test "a party is only given a free bedroom with a way out" {
   var hotel = Hotel(drawn(["bbNs", "  b"]))

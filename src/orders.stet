@@ -1,11 +1,10 @@
 // What the player can have done, between one week and the next.
 import ./agency { Ledger, Rooms }
-import ./building {
-  Building, Kind, Lamps, Refusal, Room, Thickness, Vent, is_unheated, reopens_nothing,
-}
+import ./building { Building, Kind, Lamps, Room, Thickness, Vent, is_unheated, reopens_nothing }
 import ./guests { Party }
 import ./hotel { Hotel }
 import ./plot { Side, Spot }
+import ./refusal { Refusal, refuse }
 import ./safety
 import ./season { Season }
 
@@ -75,8 +74,6 @@ pub fn carry_out(edit game: Season, order: Order) -> Text {
   game = changed
   reply
 }
-
-fn refuse(reason: Str) -> never { fail Refusal { reason } }
 
 fn apply(edit game: Season, order: Order) -> Text {
   claim takes_no_time(old game, game)

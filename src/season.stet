@@ -2,10 +2,11 @@
 import random { Rng }
 import ./agency { Ledger, Tally }
 import ./billing { amount_due, is_within_price }
-import ./building { Building, Refusal }
+import ./building { Building }
 import ./calendar { Week }
 import ./guests { Party, Reputation }
 import ./hotel { Hotel }
+import ./refusal { refuse }
 import ./reviews { Review }
 import ./weather { Weather }
 import ./week { Log, Visit }
@@ -41,7 +42,7 @@ pub data Report {
 pub fn Season.new(seed: Int) -> Season { Season { seed, hotel: Hotel(Building()) } }
 
 pub fn Season.refuse_until_open(self) {
-  if @phase != :running { fail Refusal { reason: "Open the hotel first." } }
+  if @phase != :running { refuse("Open the hotel first.") }
 }
 
 pub fn Season.expected_weather(self) -> Weather { weather.of_week(@seed, @week).0 }
@@ -54,9 +55,7 @@ pub fn Season.open(edit self) {
   require @phase == :building
 
   if @hotel.free_rooms().is_empty() {
-    fail Refusal {
-      reason: "You can't open without a bedroom that has a way out, through halls to a door.",
-    }
+    refuse("You can't open without a bedroom that has a way out, through halls to a door.")
   }
 
   @phase = :running

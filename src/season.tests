@@ -1,5 +1,6 @@
 import ./fixtures { at, berg, drawn, melt_to, opened }
 import ./guests { Kind }
+import ./refusal { Refusal }
 
 expect opened(drawn(["bh"])) fails Refusal { .. }
 

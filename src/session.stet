@@ -1,8 +1,9 @@
 // The conversation with the player: a line comes in, and a reply goes out.
 import ./agency
-import ./building { Building, Refusal, reopens_nothing }
+import ./building { Building, reopens_nothing }
 import ./commands { Command }
 import ./orders { Order }
+import ./refusal { refuse }
 import ./reports
 import ./safety
 import ./season { Season }
@@ -123,9 +124,7 @@ fn Session.obey(edit self, command: Command) -> Text {
     :order(order) => @give(order)
     :next => @advance()
     :forecast => {
-      if not week.has_open_bedroom(@game.hotel.building) {
-        fail Refusal { reason: "There's no bedroom." }
-      }
+      if not week.has_open_bedroom(@game.hotel.building) { refuse("There's no bedroom.") }
 
       reports.forecast(@game.forecast(), @game.ledger)
     }
@@ -134,7 +133,7 @@ fn Session.obey(edit self, command: Command) -> Text {
       reports.price_list(agency.quotes(@game.week))
     }
     :undo => {
-      @game = @earlier.pop() else fail Refusal { reason: "There's no order to take back." }
+      @game = @earlier.pop() else refuse("There's no order to take back.")
       "{reports.briefing(@game)}\n\nYour last order is taken back."
     }
     :plan => reports.briefing(@game)
