@@ -1,49 +1,104 @@
 # The Ice Hotel in April
 
-A game for the terminal, played a line at a time. Build a hotel from 300 tonnes of river ice, and
-keep it open as far into spring as you dare, while every paying guest helps to melt it.
+This is a game for the terminal, which you play by typing a line at a time. You build a hotel from
+300 tonnes of river ice, and keep it open as far into spring as you dare. The later it gets, the
+more your guests pay, and every one of them helps to melt it. Your score is the date of your last
+guests, the money that you leave with, and your stars.
+
+## Your first week
+
+Build the game and start it. A seed gives you the same winter every time, and without `--seed` you
+get a new one.
 
     stet build
-    tmp/main            # a new winter
-    tmp/main --seed 7   # the same winter every time
+    tmp/main --seed 7
 
-## Playing
-
-Type `sample` for a ready-made hotel, or lay out your own. This builds one, opens it, and plays its
-first week:
+Type these lines to build two halls and two bedrooms, cut a door, pack snow around it all, and open
+the hotel. (Another time, try `sample` in place of the first four, for a larger, ready-made hotel.)
 
     build hall d2-d3
     build bed c3 e3
     door d2
     snow all
     next
+
+The game shows the floor plan, and the parties that would like a room. The arrows mark the door, and
+`^45 *30` is a roof of 45 cm of ice under 30 cm of snow. On this page, `...` stands for more lines.
+
+    ══ Week 1, from 1 February ═════════════════════════════════════════════════
+            A         B         C         D         E         F         G
+                                       ***  ***
+                                     █████↑↑█████
+                                    *██D2 hall ██*
+    2       ·         ·         ·   *██        ██*  ·         ·         ·
+                             ********██^45 *30 ██********
+                           ███████████████  ███████████████
+                          *██C3 bed  ██D3 hall ██E3 bed  ██*
+    3       ·         ·   *██                            ██*  ·         ·
+                          *██^45 *30 ██^45 *30 ██^45 *30 ██*
+                           ████████████████████████████████
+                             ********  ********  ********
+    Walls: █ 40 cm or more  ▓ 30s  ▒ 20s  ░ unsafe   ^ roof, cm   * snow, cm
+    ...
+    #  Enquiry                Beds    Heat      Offer  Hopes for       Room
+    1  Novak    glaciologist     1   350 W   4,000 kr  to see it melt  -
+    ...
+    7  Rossi    stag party       5  2250 W  21,200 kr  a bar           -
+    8  Dubois   film crew        3  2550 W  22,600 kr  bright lamps    -
+
+Now give the rooms to the best offers, and let the week go by.
+
     book all
-    forecast
     next
 
-Each week you can `book`, `vent`, dim the `lamps`, `patch`, pack `snow`, and `close` or `quarry` a
-room or a wing. `forecast` shows what that would do, `undo` takes an order back, and `help` lists
-every command. After `next` come the guest book, the drip report and the new floor plan.
+You hear from the guests, and see what melted. Then comes the floor plan for week 2.
 
+    GUEST BOOK
+    ★★★☆☆ Rossi, E3: "NO BAR??"
+    ★★★★☆ Dubois, C3: "Nine hours, and not a sound but the frost."
+
+    DRIP REPORT, with the centimeters left in each roof and wall
+    Room  Vent   Lamps   Night  Liters  Roof   N   E   W   S  Fastest loss
+    D2    night  bright    -8°       0    45  45  45  45  45
+    C3    night  bright     2°     422    44  44  44  43  43  1 cm south
+    D3    night  bright    -7°       3    45  45  45  44  45
+    E3    night  bright     1°     235    44  44  44  45  44  1 cm south
+    661 liters of ice melted, 661 of them thanks to your guests.
+    Takings 43,800 kr, upkeep 8,000 kr.
+
+## How to play
+
+Each week you can `book` guests, set a `vent`, dim the `lamps`, `patch` with ice from the store, pack
+`snow`, and `close` or `quarry` a room or a wing. `forecast` shows how the week is likely to go,
+`undo` takes an order back, and `next` plays the week. `help` lists every command.
+
+### The ice
 - Sun, bodies and lamps warm the rooms. The thinner a wall, the more heat it lets through.
-- A room is condemned when its roof or any wall is under 20 cm. A bedroom can only be let if safe
-  halls or bars lead from it to a door with open ground ahead.
+- Snow keeps the sun off, and the guests' heat in. Vents help in a frost, and hurt in a thaw.
+- A room is unsafe, and is condemned, when its roof or any wall is under 20 cm. A bedroom can only
+  be let if safe halls or bars lead from it to a door with open ground ahead.
 - The ice in the store melts too, once the weather is mild. A line under the drip report's rows says
   how much, and what melted in rooms that had already closed.
-- Snow keeps the sun off, and the guests' heat in. Vents help in a frost, and hurt in a thaw.
-- Offers rise with the date and with your reviews. A suite earns a quarter more, a bar earns 150 kr
-  a guest a night, and every open room costs 2,000 kr a week.
-- A party only pays the extra quarter if every room that it had during the week was a suite.
+
+### The guests
+- Offers rise with the date and with your reviews. A bar earns 150 kr a guest a night, and every
+  open room costs 2,000 kr a week.
+- A party pays its offer, and a quarter more if every room that it had during the week was a suite.
   Changing its booking before `next` doesn't count.
 - A party that loses its room or its way out is moved, or else bused to town with a full refund. But
   once it has had its seventh night, at 8 on its last morning, it checks out early and pays its
   whole bill, bar included.
 - Parties that must leave in the same hour take turns at the free rooms: tours first and then the
   others, each by best offer and then by lowest number.
-- The season ends when the last bedroom closes. To see May, saw up one wing to patch another.
+
+### The end
+- The season ends when the last bedroom or suite closes. To see May, saw up one wing to patch
+  another.
 - Once the hotel is open, you can `quit` to walk away, and see your score and the seed. That ends
-  the week and the season at once. Nothing more melts, there's no upkeep for the week, and its
-  bookings are called off. Your work on the building stands.
+  the week and the season at once, and asks for no confirmation. Nothing more melts, there's no
+  upkeep for the week, and its bookings are called off. Your work on the building stands.
+- Ending the input, as Ctrl-D does, stops the game and prints nothing, not even the score. A game is
+  never saved.
 
 ## The gamble
 
@@ -72,96 +127,27 @@ week 1, and 15,000 kr if you wait until week 12.
   releases, and then what promises for later weeks will cost if the season ends this week. You're
   also told that cost when an order leaves you with no bedroom.
 
-## What's proved
+## What's proved, and what's only tested
 
-These rules are proved of the game's own records. Reading what you type, choosing which lines to
-refuse, and all that's printed, the closing score included, are only tested.
+A rule that's proved holds for every game, and one that's tested holds for the games that were
+tried. The proofs are about the game's own records. Reading what you type, choosing what to refuse,
+and all that's printed, even the score, are only tested. Indexes and arithmetic that aren't proved
+are checked as the game runs, and the proofs say nothing of a run that such a check stops.
 
-The ice:
-- Ice only melts once it has taken up the heat that brings it to 0°C, and then 334 kJ more for each
-  kilogram. Nothing but heat makes water. How much heat reaches each piece is only tested.
-- Ice that's taken from the store is as cold as the store was, and quarried ice takes its own cold
-  back there.
-- Wall, store and water always add up to the harvest, for ice and for snow. That all of the wall
-  belongs to some room is only tested.
-- Only letting a week go by makes water. No other command, not even `undo` or `quit`, changes the
-  water or the total heat in the ice or the snow.
-- Two rooms share a wall just when they're side by side, and never share a roof.
-- A closed room's vent is shut, whether you closed the room or it was condemned.
+| Subject | What's proved | What's only tested |
+|-|-|-|
+| Melting | Ice only melts once it has warmed to 0°C, and only when a week goes by. | The weather follows the season, and sun, bodies, lamps and vents warm or cool the right pieces. |
+| The harvest | Wall, store and water add up to the harvest, for ice and for snow. | All of the wall belongs to some room, and each drip report adds up. |
+| Rooms | Each hour condemns just the unsafe rooms. A room that's closed when a week ends stays closed, with its vent shut. | Each order does to the building what it says. |
+| Safety | Every party in the hotel has one safe room of its own, with a safe way out. A way out is found if there is one. | The proofs' idea of a way out is the right one. |
+| Forced moves | Parties that must leave take their turns in order, and nobody loses a fit room in that hour. | A party only moves or leaves when it must, and gets the sturdiest free room. No other party is taken for a tour. |
+| Bills | In a week that's played, each party gets one review and one bill, at the prices above. It's refunded just when it has had under seven nights. | Its nights, its evenings at the bar and its rooms are counted correctly, and its review fits its stay. |
+| The purse | A week adds the bills, less the upkeep and the damages. | The offers and the upkeep are worked out correctly. |
+| Promises | Each promise keeps its price, and is settled once by the season's end, with the damages above. | The rooms that you may promise are counted correctly, and no tour shares its number with another party. |
+| Commands | A refused line changes nothing. `undo` restores the game as it was before the latest order, and can't turn back time. | The order of booking makes no difference to a week. |
+| The end | A week ends the season just when it leaves no bedroom or suite open. `quit` changes the score only by the damages. | No week is skipped or repeated, every season ends, and care makes it longer. |
 
-The guests, tours included:
-- Every party's room is a safe bedroom or suite with a safe way out, after every order and every
-  hour of melting.
-- A way out is found whenever there is one, so any such room can be let if it's free.
-- No party has two rooms. No order costs a party its room, unless it cancels or moves that party's
-  booking, or leaves the room unfit to let.
-- After each hour, every room that's still open is safe. The inspection condemns no safe room.
-- After `next`, every booked party ends its week in town, or in a safe room of its own with a safe
-  way out. That it's only moved or sent to town when it has to be is only tested.
-- Parties that must leave in the same hour are seen to in turn: tours first and then the others,
-  each by best offer and then by lowest number. Nobody loses a fit room in that hour. That each gets
-  the sturdiest free room, and that no other party counts as a tour, are only tested.
-- Body heat is only counted in rooms that are let, and in safe bars with a safe way out. Where it
-  goes from there is only tested.
-- After `next`, every booked party checks out once, with one review and one bill, and the purse gets
-  the bills less the upkeep and the damages. Working out the upkeep is only tested.
-- Unless it's refunded, a party pays its offer, a quarter more if all of its rooms were suites, and
-  150 kr a guest for each night at the bar. Counting those nights is only tested, and so is keeping
-  track of every room of a party that's moved more than once.
-- A party is refunded just when it has had fewer than seven nights, and one that keeps a room all
-  week has had seven. Counting the nights of a party that leaves for town is only tested.
-- A move never makes a party's room cost more than the one that it was booked into.
-
-The promises:
-- `promise` adds that many rooms at today's price. `release` takes that week's latest ones, and owes
-  half the price of each. No other order changes a promise, so closing or quarrying escapes nothing.
-  Counting the rooms that you may promise is only tested.
-- A promise stays as it was made until it's released, the season ends or its week begins. When its
-  week begins, it becomes one tour on the list of enquiries, whose offer is its price.
-- A week settles each of its tours and releases once. A tour's promise is kept just when its family
-  has had seven nights, and otherwise costs its whole price. The family is known by its enquiry's
-  number, and that no two enquiries share a number is only tested.
-- The last week also breaks every later promise, at its whole price, so that none is left. The purse
-  pays just these damages.
-
-The commands:
-- A line that's refused changes nothing, not even what `undo` can take back. Nor do `forecast`,
-  `agency`, `plan` and `help`.
-- `undo` restores the game as it was before the latest order, and can't turn back the date or the
-  score.
-- A room that's closed when a week ends stays closed, whatever you type. (`undo` can take back this
-  week's `close`, and in midwinter you can quarry a room and build a new one.)
-- Once the hotel is open, `next` plays one week, and changes the game in no other way. The calendar
-  is only tested: that a week lasts seven days, and that no week is skipped or repeated, so that
-  each promised week comes when it should.
-- A week that's played ends the season just when it leaves no bedroom or suite open.
-- Once the hotel is open, `quit` ends the season and empties every room. The building, its ice and
-  the date stay exactly as they were, and so does the score, apart from damages.
-- Quitting costs the whole price of this week's tours and of every later promise, plus what you owe
-  for this week's releases, and nothing else.
-
-## What's only tested
-
-- Whole seasons of random orders. Each week is compared with a plain model of the guests: their
-  rooms, nights and bills, the ice that their heat leaves, and their lines in the news and the guest
-  book. The model uses the game's own flow of heat and search for a way out.
-- In those seasons, the replies to `promise` and `release`, the tours, the damages and the lines
-  about them after each week are compared with a plain model of the agency. So are the damages that
-  `quit` would print in each week, and the warning of what the season's end will cost.
-- In those seasons, that the rows and the "Also melted" line of each drip report and forecast add up
-  to the week's melt, short by at most a liter for each shared wall.
-- That the same parties in the same rooms give the same week, in whatever order they were booked.
-- That the proofs' idea of a way out is the right one, and that the shortest is found. Both are
-  compared with a flood from the doors, in every 3 by 2 hotel of bedrooms, halls and south doors,
-  and in 1,000 larger ones with bars, closed rooms, thin walls and doors on every side.
-- The weather, and the flow of heat. In generated hotels, a door lets air in just when the floor
-  plan shows it.
-- Who hears a stag party, which is compared with the model while rooms give way and parties move.
-- That a party is bused if its room gives way before 8 on its last morning, and checks out early in
-  each hour after that.
-- That a closed room takes up the same heat however its vent had been set.
-- That every season ends, and that care makes it longer.
-- Reading commands, what each order does, offers, what reviews say, and all that's printed.
-
-Indexes and arithmetic are checked at run time, where they aren't proved. The proofs say nothing of
-a run that such a check stops.
+The tests also play whole seasons of random orders, and compare each week with plain models of the
+guests and the agency. Those borrow the game's own flow of heat and search for a way out, and that
+search is compared with a flood from the doors. To run all the checks, use `stet prove --thorough`
+and then `stet test --thorough --scripts`.
