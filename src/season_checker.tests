@@ -14,7 +14,7 @@ import ./week
 // Types `next`, and checks the building, the guests and the money. Returns the week's guests.
 pub fn play_week_with(edit session: Session, edit books: Books) -> List<Guest> {
   before = copy session.game
-  news = session.respond("next") else panic("next has a reply")
+  news = reply_to(edit session, "next")
   later = session.game
   expect later.week <= 26
   check_building(before.hotel.building, later.hotel.building)

@@ -14,14 +14,14 @@ fn played(seed: Int, weekly: fn(Int) -> List<Text>) -> Season {
 
 // Gives up a wing at a time from mid-April, to patch what's left.
 fn retreat(week: Int) -> List<Text> {
-  quarry = match week {
-    11 => "quarry east west"
-    13 => "quarry south"
-    14 => "quarry middle"
-    else => ""
+  quarry: List<Text> = match week {
+    11 => ["quarry east west"]
+    13 => ["quarry south"]
+    14 => ["quarry middle"]
+    else => []
   }
 
-  [quarry, "patch all {if week < 13 { 45 } else { 70 }}", "snow all 20", "book all"]
+  quarry + ["patch all {if week < 13 { 45 } else { 70 }}", "snow all 20", "book all"]
 }
 
 test "guests shorten the season, patching lengthens it, and giving up wings lengthens it more" {
